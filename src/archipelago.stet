@@ -1,0 +1,72 @@
+// The state of the sea: the throws so far, and so where everything is.
+import ./islands { Island, Lot }
+import ./skipping { Angle, Chain }
+
+// The angles at which Flatsay bounces often enough to part the pub.
+pub type OpeningAngle = Int where 18 <= it <= 25
+
+// Where the halves of the pub come in the first chain.
+pub const left_pub_at = 2
+pub const right_pub_at = 3
+
+pub type Archipelago { pub readonly chains: List<Chain> }
+  // No island is thrown twice.
+  claim every island: Island { @chains.count(chain => chain.island == island) <= 1 }
+  // The halves of the pub are on neighboring islets, from the first throw to the end.
+  claim @chains.size >= 1 and parts_the_pub(@chains[0])
+
+spec fn parts_the_pub(chain: Chain) -> Bool {
+  chain.islets.size > right_pub_at
+    and chain.islets[left_pub_at].lots.has(:left_pub)
+    and chain.islets[right_pub_at].lots.has(:right_pub)
+}
+
+// Every lesson opens with Flatsay, so that there's a ferry to run however early it ends.
+pub fn Archipelago.new(angle: OpeningAngle) -> Archipelago {
+  Archipelago { chains: [skipping.throw(:flatsay, angle)] }
+}
+
+pub fn Archipelago.is_whole(self, island: Island) -> Bool {
+  not @chains.any(chain => chain.island == island)
+}
+
+pub fn Archipelago.whole_islands(self) -> List<Island> {
+  Island.all.filter(island => @is_whole(island))
+}
+
+pub fn Archipelago.throw(edit self, island: Island, angle: Angle) {
+  require @is_whole(island)
+
+  // Earlier chains stay as they were, and the new one is the one that was asked for.
+  claim @chains.size == (old @chains).size + 1 and @chains[..@chains.size - 1] == old @chains
+  claim @chains[@chains.size - 1].island == island and @chains[@chains.size - 1].angle == angle
+
+  @chains.push(skipping.throw(island, angle))
+}
+
+// The lots of one island, wherever they are now.
+fn Archipelago.lots_from(self, island: Island) -> List<Lot> {
+  claim result == island.lots()
+
+  chain = @chains.first_where(chain => chain.island == island) else return island.lots()
+  chain.islets.flat_map(islet => islet.lots)
+}
+
+// All that's found by visiting Knobble, every islet and every island that's still whole.
+pub fn Archipelago.lots(self) -> List<Lot> {
+  // Nothing is ever lost, or in two places.
+  claim every lot: Lot { result.count(found => found == lot) == 1 }
+
+  lots = Island.all.flat_map(island => @lots_from(island)) + [islands.knobble]
+  prove lots == Lot.all
+  prove every lot: Lot { Lot.all.count(found => found == lot) == 1 } by { cases lot }
+  lots
+}
+
+test "an island that's thrown is no longer whole, and the census doesn't change" {
+  var sea = Archipelago.new(20)
+  expect sea.whole_islands() == [:bannock, :skillet, :doily]
+  sea.throw(:skillet, each(1, 20, 89))
+  expect sea.whole_islands() == [:bannock, :doily]
+  expect islands.census(sea.lots()) == islands.census(Lot.all)
+}
