@@ -48,7 +48,7 @@ pub fn Board.redraw(edit self, picture: Picture) -> Picture {
 
   var smeared = copy picture
   for (x, y), smear in @smears {
-    smeared.dot(x, y, smear.glyph, if smear.frames_left > 4 { :smear } else { :dust })
+    smeared.dot(x, y, smear.glyph, if smear.frames_left > 3 { :smear } else { :dust })
   }
 
   smeared

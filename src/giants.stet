@@ -7,9 +7,10 @@ pub type Grip = loose | groping | palm_up
 // Where a hand is, in columns from the giant's left edge and rows from the top of the board.
 pub data Hand { x: Int, y: Int, grip: Grip = :loose }
 
+// An arm with no Hand hangs at the giant's side.
 pub data Pose {
-  left: Hand = Hand { x: 0, y: 11 },
-  right: Hand = Hand { x: 10, y: 11 },
+  left: Hand? = none,
+  right: Hand? = none,
   stoop: Int = 0,  // in rows
   is_blinking: Bool = false,
 }
@@ -17,33 +18,33 @@ pub data Pose {
 pub const waterline = 13
 
 const watcher_body = `
-       (##)
-      .-''-.
-     //o  o\\
-     || _\ ||
-     '\ -- /'
-    .-'-..-'-.
-     |: :: :|
-     |: :: :|
-     |======|
-     /      \
-    /________\
-      | || |
+      (##)
+     .-''-.
+    //o  o\\
+    (| _\ |)
+     \ -- /
+   .-'-..-'-.
+  /    ::    \
+    |  ::  |
+    |  ::  |
+    /      \
+   /        \
+   '-.-..-.-'
   `
 
 const thrower_body = `
-       ,,,,
-     /  _  _\
-    (|  o  o|
-     |    _\|
-     \WWW--W/
-    .-\WWWW/-.
-     | \WW/ |
-     |      |
-     |==[]==|
-     |  __  |
-     |__||__|
-      | || |
+     .-""-.
+    /  _  _\
+   (|  o  o|
+    |    _\|
+    \WWW--W/
+   .-\WWWW/-.
+  /   \WW/   \
+    |      |
+    |      |
+    |==[]==|
+    |  __  |
+    |_|  |_|
   `
 
 fn draw_limb(edit picture: Picture, from: (Int, Int), to: (Int, Int)) {
@@ -78,13 +79,13 @@ fn draw_limb(edit picture: Picture, from: (Int, Int), to: (Int, Int)) {
 fn draw_arm(edit picture: Picture, shoulder: (Int, Int), x: Int, hand: Hand) {
   wrist = (x + hand.x, hand.y)
   reach = wrist.0 - shoulder.0
-  elbow_y = max(wrist.1, shoulder.1 + 1)
+  elbow_y = max(wrist.1, shoulder.1)
   elbow = (shoulder.0 + reach.sign() * min(reach.abs() / 2, elbow_y - shoulder.1), elbow_y)
   draw_limb(edit picture, shoulder, elbow)
   draw_limb(edit picture, elbow, wrist)
 
   match hand.grip {
-    :loose => picture.write(wrist.0, wrist.1, "()", :white)
+    :loose => picture.write(wrist.0 - 1, wrist.1, "(__)", :white)
     :groping => picture.draw(wrist.0 - 1, wrist.1 - 1, "\\||/\n(__)", :white)
     :palm_up => picture.write(wrist.0, wrist.1, `\______,,,/`, :white)
   }
@@ -100,13 +101,21 @@ pub fn Giant.draw(self, edit picture: Picture, x: Int, pose: Pose) {
 
   // The giant bends at the knees, which takes rows out of the legs.
   lines = art.lines()
-  picture.stand(x - 1, waterline - 1, lines[..lines.size - pose.stoop].join("\n"), :white)
-  picture.write(x + 2, waterline, "( )( )", :white)
-  picture.draw(x + 3, waterline + 1, ": :: :\n: :: :\n:_::_:", :water)
+  picture.stand(x, waterline - 1, lines[..lines.size - pose.stoop].join("\n"), :white)
+  picture.write(x + 2, waterline, "( )", :white)
+  picture.write(x + 7, waterline, "( )", :white)
+  picture.draw(x + 2, waterline + 1, ": :  : :\n: :  : :\n:__) :__)", :water)
 
-  shoulder_y = 7 + pose.stoop
-  draw_arm(edit picture, (x, shoulder_y), x, pose.left)
-  draw_arm(edit picture, (x + 10, shoulder_y), x, pose.right)
+  arm_y = 8 + pose.stoop
+  match pose.left {
+    some(hand) => draw_arm(edit picture, (x - 1, arm_y), x, hand)
+    none => picture.draw(x, arm_y, "|\n|\n(_)", :white)
+  }
+
+  match pose.right {
+    some(hand) => draw_arm(edit picture, (x + 11, arm_y), x, hand)
+    none => picture.draw(x + 9, arm_y, "  |\n  |\n(_)", :white)
+  }
 }
 
 fn drawn(giant: Giant, pose: Pose) -> List<Text> {
@@ -116,10 +125,10 @@ fn drawn(giant: Giant, pose: Pose) -> List<Text> {
 }
 
 test "a giant's knees stay at the waterline, even in a stoop" {
-  expect drawn(each(Giant.all), Pose { stoop: each(0, 2) })[waterline].contains("( )( )")
+  expect drawn(each(Giant.all), Pose { stoop: each(0, 2) })[waterline].contains("( )  ( )")
 }
 
 test "an arm reaches all the way to its hand" {
   lines = drawn(:thrower, Pose { right: Hand { x: 24, y: 10, grip: :palm_up } })
-  expect lines[10].contains(`===========\______,,,/`)
+  expect lines[10].contains(`==========\______,,,/`)
 }

@@ -33,6 +33,11 @@ pub type Chain {
 // The miles from the giant to an islet.
 pub fn Chain.mile(self, at: Size) -> Int { @islets[..at + 1].sum(islet => islet.gap) }
 
+// An island that lands in one piece keeps its own name.
+pub fn Chain.islet_name(self, at: Size) -> Str {
+  if @islets.size == 1 { @island.title } else { @islets[at].first_lot().islet }
+}
+
 // The first flight is longest at 45 degrees.
 fn first_gap(island: Island, angle: Angle) -> Int {
   7 + min(angle, 90 - angle) * 2 / 5 - island.drag

@@ -5,7 +5,7 @@ import ./giants { Giant, Pose, waterline }
 import ./islands { Island, Lot }
 import ./sketches { lot_width }
 
-pub const thrower_x = 12
+pub const thrower_x = 13
 pub const afloat = waterline - 1  // The row of an island's ground when it's in the sea.
 
 // Columns are counted from the watching giant, and `camera` is the first that's on the board.

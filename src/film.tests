@@ -1,0 +1,27 @@
+fn text_of(frame: Frame) -> Text { frame.picture.rows.map(row => chalk.plain(row)).join("\n") }
+
+fn stills(sea: Archipelago) -> List<Frame> { latest_throw(sea, 0).filter(frame => frame.is_still) }
+
+test "the lighthouse, the sheep and the left half of the pub stay behind in that order" {
+  captions = stills(Archipelago.new(20)).map(frame => frame.caption)
+  landings = captions.filter(caption => caption.contains("miles on"))
+  expect landings[0].starts_with("15 miles on: the lighthouse.")
+  expect landings[1].starts_with("12 miles on: eleven sheep.")
+  expect landings[2].starts_with("9 miles on: the left half of the pub.")
+}
+
+test "nothing is thrown until the ferry has gone" {
+  frames = latest_throw(Archipelago.new(20), 0)
+  last_ferry =
+    frames.find_last_where(frame => text_of(frame).contains("_H_")) else panic("no ferry")
+  launch = frames.find_where(frame => frame.caption.starts_with("Grain")) else panic("no launch")
+  expect last_ferry < launch - 1
+  expect not frames[last_ferry].footing.contains("Aloft")
+}
+
+test "the count on the rail follows the sheep down" {
+  footings = stills(Archipelago.new(20)).map(frame => frame.footing)
+  expect footings.has("Ashore: 25 sheep, 14 buildings, 22 residents · Aloft: 13, 4, 7")
+  expect footings.has("Ashore: 36 sheep, 15½ buildings, 25 residents · Aloft: 2, 2½, 4")
+  expect footings.last() == "Ashore: 38 sheep, 18 buildings, 29 residents"
+}

@@ -1,0 +1,95 @@
+// What the lecturer says about it all, facing the class.
+import ./islands { Island, Lot }
+import ./skipping { Chain }
+
+// Each list has a line for every throw of a lesson, and `turn` says which one is due.
+fn pick(lines: [Text], turn: Int) -> Text { lines[turn.floor_mod(lines.size)] }
+
+pub const welcome = "Good morning. Today we shall see how the islands formed. It was gradual erosion. The two tall shapes behind me are sea stacks, and will not be on the test."
+
+pub fn searching(turn: Int) -> Text {
+  pick(
+    [
+      "The sea is forever probing the coast for weak points. Pointed islands, such as Knobble, resist erosion. Flat ones are more prone to it.",
+      "Deep currents feel their way along the sea bed. Geographers speak of fingers of warm water. There are usually five.",
+      "Erosion is selective. It may pick over several islands before it finds one that sits nicely in the, as it were, tide.",
+      "Note how the sea stacks lean with age. In time they straighten up again, with a hand in the small of the back.",
+    ],
+    turn,
+  )
+}
+
+pub fn weighing(island: Island, turn: Int) -> Text {
+  pick(
+    [
+      "{island.title} now undergoes uplift. Then a little subsidence. Then uplift again. This is how the crust finds out what things weigh.",
+      "{island.title} rises and falls several times. We call this the tide, although it is more usual for the water to do it.",
+      "Sea level at {island.title} drops by nine hundred feet, on and off. The rock is found to be {island.verdict}.",
+      "Here {island.title} rests on a shelf. It is a continental shelf. The thumb is a headland.",
+    ],
+    turn,
+  )
+}
+
+pub fn waiting(turn: Int) -> Text {
+  pick(
+    [
+      "There follows a period of geological calm, which lasts until the ferry has left. The two things are not connected.",
+      "Erosion has never been recorded while the ferry is in. Captain Skea puts this down to good timekeeping.",
+      "Nothing happens for an age. The ferry is being held for a parcel. The faint drumming is thought to be seismic.",
+      "The forces of nature are blind, and wait for no one. They are just letting the ferry get clear.",
+    ],
+    turn,
+  )
+}
+
+pub fn launch(chain: Chain) -> Text {
+  remark = match chain.angle {
+    1..=11 => "Shallow erosion of this kind can take the hat off a lobsterman."
+    12..=29 => "The process is far too slow to be seen with the naked eye."
+    30..=57 => "It is normal for the weathering to take place in the weather."
+    else => "Some erosion is almost entirely upward. It seldom lasts."
+  }
+
+  "Grain by grain, {chain.island.title} begins to wear away, at {chain.angle}° to the horizontal. {remark}"
+}
+
+table excuse(lot: Lot) -> Str {
+  :lighthouse   => "Lighthouses are harder than the rock around them, and are left standing when it wears away."
+  :eleven_sheep => "Sheep are a sediment. They are carried in suspension, and dropped where the current slows."
+  :left_pub     => "Water gets into a crack, freezes, and widens it. The crack was between the bar and the dartboard."
+  :right_pub    => "The close fit of the two coastlines has led some to suppose that they were once a single pub."
+  :post_office  => "It was carried here by longshore drift, second class."
+  :cottage      => "The finest particles always travel farthest, and Mrs Gunn is very well thought of."
+  :windmill     => "A textbook case of wind erosion. The mill has only itself to blame."
+  :bakery       => "The crust is thin here, and has risen overnight."
+  :seven_sheep  => "One sheep erodes through a gap in the wall, and the others erode after it."
+  :school       => "It has been moved to improve its catchment area."
+  :bus_shelter  => "One waits ten thousand years for an islet, and then several come along at once."
+  :manse        => "It was built upon rock, as advised. Nothing was said about where the rock would be."
+  :bowlers_end  => "Cricket pitches wear at the ends. This one has worn right through the middle."
+  :batters_end  => "The pitch is now taking a little spin. Dr Rendall has called for a quick single."
+  :nine_sheep   => "They were fielding in the deep, and the deep has since come to them."
+  :barber       => "The coast is receding at the temples. The sea has only taken a little off the sides."
+  :bandstand    => "Rock is often laid down in bands. This one is brass."
+  :hotel        => "All rooms now face the sea, at a small supplement."
+  :chapel       => "Faith is known to move mountains, but this was erosion."
+  :phone_box    => "It was cut off. Mrs Isbister was not, and is still talking."
+  :gerald       => "A lone boulder far from its own kind is called an erratic. Gerald has always been a little erratic."
+  :library      => "It has been reshelved under Oceans."
+  :institute    => "Its instruments detected no movement, having come along too."
+  :bungalow     => "My own mother lives here, and she would certainly have mentioned it."
+  :ferry_office => "It has always been there."
+}
+
+// Explains one of the chain's islets.
+pub fn landing(chain: Chain, at: Size) -> Text {
+  islet = chain.islets[at]
+  if chain.islets.size == 1 {
+    return "{islet.gap} miles on, all of {chain.island.title} is deposited at once. The technical term is a plop. It took eleven thousand years."
+  }
+
+  lot = islet.first_lot()
+  rest = if islet.lots.size > 1 { ", with all the rest" } else { "" }
+  "{islet.gap} miles on: {lot.contents}{rest}. {excuse(lot)}"
+}
