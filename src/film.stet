@@ -1,4 +1,4 @@
-// Films one throw, from the search for a flat island to the last splash.
+// Films one throw, from the search for a flat island to the giants' verdict.
 import ./archipelago { Archipelago }
 import ./board { Frame }
 import ./giants { Hand, Pose, waterline }
@@ -13,6 +13,7 @@ import ./chalk
 const knobble_x = -14
 const launch_x = 28  // Where an island lies before it's thrown.
 const columns_per_mile = 2
+const overview_x = 24  // Mile 0, when the whole chain is in view.
 const held_y = 8
 
 type Film {
@@ -213,6 +214,53 @@ fn Film.settle(edit self) {
   @reel.add_still(@wake(landed, stern).picture)
 }
 
+// The whole chain at one column to the mile, as it will be on the map.
+fn Film.overview(self, pose: Pose) -> Stage {
+  var view = @stage()
+  view.giants(pose, pose)
+  for at, islet in @chain.islets {
+    to = overview_x + @chain.mile(at)
+    from = to - islet.gap
+    for mile in 1..islet.gap {
+      view.stand(from + mile, @hop_y(at, @hop_x(at) + columns_per_mile * mile) - 1, ".", :blue)
+    }
+
+    view.label(to, afloat, sketches.far_islet, :green)
+    view.measure(from, to, islet.gap)
+  }
+
+  view.label(
+    overview_x + 26,
+    waterline + 3,
+    "{@chain.island.title}, eroded at {@chain.angle}°",
+    :green,
+  )
+  view
+}
+
+fn Film.reflect(edit self) {
+  @camera = 0
+  @reel.say(lecturer.survey(@chain, @turn))
+  for _ in 0..3 { @reel.add(@overview(Pose {}).picture, beats: 2) }
+  @reel.add_still(@overview(Pose {}).picture)
+
+  @reel.say(lecturer.century)
+  for year in 5..=100 by 5 {
+    @set_year(year)
+    var view = @overview(Pose { is_blinking: 55 <= year <= 65 })
+    view.stand(year * 4 / 5 - 6, 0, if year % 10 == 0 { `\v/` } else { "-v-" }, :white)
+    @reel.add(view.picture, beats: 2)
+  }
+
+  var view = @overview(Pose {})
+  mouth_x = if giants.speaker(@century) == :watcher { 9 } else { thrower_x + 9 }
+  view.stand(mouth_x, 1, "  “{giants.word(@century, @chain.islets.size)}”\n/", :pink)
+  @reel.say("")
+  @reel.add(view.picture, beats: 20)
+  @reel.say(lecturer.after_word(@turn))
+  @reel.add_still(view.picture)
+}
+
 // Returns the frames of the archipelago's latest throw. The seed varies what's said about it.
 pub fn latest_throw(sea: Archipelago, seed: Int) -> List<Frame> {
   century = sea.chains.size - 1
@@ -233,5 +281,6 @@ pub fn latest_throw(sea: Archipelago, seed: Int) -> List<Frame> {
   film.wind_up()
   for hop in 0..film.chain.islets.size { film.fly(hop) }
   film.settle()
+  film.reflect()
   film.reel.frames
 }

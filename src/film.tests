@@ -25,3 +25,16 @@ test "the count on the rail follows the sheep down" {
   expect footings.has("Ashore: 36 sheep, 15½ buildings, 25 residents · Aloft: 2, 2½, 4")
   expect footings.last() == "Ashore: 38 sheep, 18 buildings, 29 residents"
 }
+
+test "the giants say one word in each century, at its end" {
+  var sea = Archipelago.new(20)
+  angle: skipping.Angle = each(20, 40, 80)
+  for century in 1..=4 {
+    spoken = stills(sea).filter(frame => text_of(frame).contains("“"))
+    expect spoken.size == 1
+    expect spoken[0].heading.ends_with("Year {100 * century}")
+    word = text_of(spoken[0]).split_text("“").last()?.cut_text("”").0
+    expect word is some(text) and text.words().count() == 1
+    if sea.whole_islands().first() is some(island) { sea.throw(island, angle) }
+  }
+}

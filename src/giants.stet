@@ -118,6 +118,24 @@ pub fn Giant.draw(self, edit picture: Picture, x: Int, pose: Pose) {
   }
 }
 
+// They take turns to speak.
+pub fn speaker(century: Size) -> Giant {
+  if century % 2 == 0 { :watcher } else { :thrower }
+}
+
+// All that's said in a century, about a throw that left this many islets.
+pub table word(century: Size, islets: Size) -> Str {
+  0 | 6     => "Six."
+  0 | _     => "Nice."
+  1 | 1     => "Slipped."
+  1 | 2..=4 => "Wind."
+  1 | _     => "Wrist."
+  2 | 1     => "Plop."
+  2 | 2..=4 => "Hm."
+  2 | _     => "Show-off."
+  _ | _     => "Pub?"
+}
+
 fn drawn(giant: Giant, pose: Pose) -> List<Text> {
   var picture = Picture.new(17)
   giant.draw(edit picture, 0, pose)

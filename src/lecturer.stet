@@ -93,3 +93,35 @@ pub fn landing(chain: Chain, at: Size) -> Text {
   rest = if islet.lots.size > 1 { ", with all the rest" } else { "" }
   "{islet.gap} miles on: {lot.contents}{rest}. {excuse(lot)}"
 }
+
+pub fn survey(chain: Chain, turn: Int) -> Text {
+  if chain.islets.size == 1 {
+    return "We are left with a chain of one. The dotted line shows the prevailing wind. Please copy it into your books."
+  }
+
+  gaps = chain.islets.map(islet => "{islet.gap}").join(", ")
+  reason = pick(
+    [
+      "The sea gets tired.",
+      "Distances erode too.",
+      "There is less and less room for them, as any sailor will tell you.",
+      "You may have seen the same pattern on a pond. That is a coincidence.",
+    ],
+    turn,
+  )
+  "Observe that the gaps shrink: {gaps} miles. {reason} The dotted line is the prevailing wind."
+}
+
+pub const century = "A century passes. Do not be tempted to look at the clock."
+
+pub fn after_word(turn: Int) -> Text {
+  pick(
+    [
+      "Wind, passing between two sea stacks, can sound very like a word.",
+      "That was a sea cave.",
+      "Rock contracts as it cools, and may creak. Eyes on me, please.",
+      "If anyone has a remark to make, they can share it with the whole class.",
+    ],
+    turn,
+  )
+}

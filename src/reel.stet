@@ -21,7 +21,7 @@ pub fn Reel.say(edit self, caption: Str) {
   @unread = reading_time(caption)
 }
 
-fn Reel.push(edit self, picture: Picture, hold: Duration, is_still: Bool) {
+fn Reel.push(edit self, take picture: Picture, hold: Duration, is_still: Bool) {
   @frames.push(Frame {
     heading: @heading,
     picture,
@@ -35,10 +35,14 @@ fn Reel.push(edit self, picture: Picture, hold: Duration, is_still: Bool) {
 }
 
 // Adds a frame of movement.
-pub fn Reel.add(edit self, picture: Picture, beats: Int = 1) { @push(picture, beat * beats, false) }
+pub fn Reel.add(edit self, take picture: Picture, beats: Int = 1) {
+  @push(picture, beat * beats, false)
+}
 
 // Adds a frame that stays up until its caption has been read.
-pub fn Reel.add_still(edit self, picture: Picture) { @push(picture, max(@unread, 0s) + 1s, true) }
+pub fn Reel.add_still(edit self, take picture: Picture) {
+  @push(picture, max(@unread, 0s) + 1s, true)
+}
 
 test "a still waits for what's left of the caption's reading time" {
   var reel = Reel.new()

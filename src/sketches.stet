@@ -29,6 +29,9 @@ const doily = `
   |_n_| ┊ |#|  ┊  @   ┊|IIn| ┊|InI| ┊|on|@@┊
   `
 
+// An islet from far away, both on the board and on the map.
+pub const far_islet = "▒▲▒"
+
 pub const knobble = `
         /\
        /▒▒\

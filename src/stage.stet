@@ -9,7 +9,7 @@ pub const thrower_x = 13
 pub const afloat = waterline - 1  // The row of an island's ground when it's in the sea.
 
 // Columns are counted from the watching giant, and `camera` is the first that's on the board.
-pub type Stage { pub readonly picture: Picture, camera: Int }
+pub type Stage { pub picture: Picture, camera: Int }
 
 // `tide` moves the waves along.
 pub fn Stage.new(camera: Int, tide: Int) -> Stage {
