@@ -1,6 +1,7 @@
 // Films one throw, from the search for a flat island to the giants' verdict.
 import ./archipelago { Archipelago }
 import ./board { Frame }
+import ./close_ups
 import ./giants { Hand, Pose, waterline }
 import ./islands { Lot }
 import ./lecturer
@@ -175,6 +176,13 @@ fn splash(edit view: Stage, left: Int, right: Int, size: Int) {
   view.stand(right + size, afloat - size / 2, ". '\n' /", :blue)
 }
 
+// Cuts to any close-ups that are due, and then back to the lecturer's last remark.
+fn Film.look_inside(edit self, hop: Size) {
+  remark = @reel.caption
+  for close_up in close_ups.during(@chain, hop) { close_up.film(edit @reel, @chain.angle) }
+  @reel.say(remark)
+}
+
 fn Film.fly(edit self, hop: Size) {
   from = @hop_x(hop)
   to = @hop_x(hop + 1)
@@ -191,6 +199,7 @@ fn Film.fly(edit self, hop: Size) {
 
     if x == from + 2 * (@chain.islets[hop].gap / 2) {
       @reel.add_still(view.picture)
+      @look_inside(hop)
     } else {
       @reel.add(view.picture)
     }

@@ -8,7 +8,7 @@ pub type Reel {
   pub readonly frames: List<Frame> = [],
   pub heading: Text = "",
   pub footing: Text = "",
-  caption: Text = "",
+  pub readonly caption: Text = "",
   unread: Duration = 0s,  // How much longer the class needs for the words on the board.
 }
 
