@@ -1,0 +1,90 @@
+// The course of the lesson: what's thrown next, and what's said to the class in between.
+import random
+import ./archipelago { Archipelago, OpeningAngle }
+import ./requests { Request, Suggestion }
+import ./skipping { Angle }
+
+pub type Lesson { pub readonly sea: Archipelago, rng: random.Rng }
+
+pub type Outcome = thrown | finished | remark(Text)
+
+pub fn Lesson.new(seed: Int) -> Lesson {
+  var rng = random.new(seed)
+  angle: OpeningAngle = rng.between(18, 25)
+  Lesson { sea: Archipelago.new(angle), rng }
+}
+
+pub fn Lesson.is_over(self) -> Bool { @sea.whole_islands().is_empty() }
+
+pub fn Lesson.prompt(self) -> List<Text> {
+  names = @sea.whole_islands().map(island => island.title)
+  [
+    "Still to erode: {names.join(", ")}. Any suggestions?",
+    "Type an island and an angle (\"{names[0]} 30\"), Enter to go on, or \"map\" to end.",
+  ]
+}
+
+fn Lesson.follow(edit self, suggestion: Suggestion) -> Outcome {
+  require not @is_over()
+
+  if suggestion.island is some(named) and not @sea.is_whole(named) {
+    return :remark("{named.title} has been eroded already. It doesn't grow back.")
+  }
+
+  whole = @sea.whole_islands()
+  island = suggestion.island else whole[@rng.below(whole.size)]
+
+  // The giants are good at this, but not perfect.
+  angle: Angle = suggestion.angle else @rng.between(12, 34)
+  @sea.throw(island, angle)
+  :thrown
+}
+
+pub fn Lesson.answer(edit self, request: Request) -> Outcome {
+  require not @is_over()
+
+  // A suggestion is followed exactly when its island is still there to throw.
+  claim (result is :thrown) == (request is :throw(suggestion) and can_follow(old @sea, suggestion))
+  claim if result is :thrown {
+    request is :throw(suggestion) and adds_throw(old @sea, @sea, suggestion)
+  } else {
+    @sea.chains == (old @sea).chains
+  }
+
+  match request {
+    :throw(suggestion) => @follow(suggestion)
+    :finish => :finished
+    :help => :remark(help)
+    :knobble => :remark("Knobble is the wrong shape for erosion. It would go straight in.")
+    :giants => :remark("Sea stacks. We have been over this.")
+    :bad_angle => :remark("Erosion takes place at a whole number of degrees, from 1 to 89.")
+    :unclear => :remark("That isn't on the syllabus. One island, one angle, or both, please.")
+  }
+}
+
+const help = "Name an island, an angle from 1 to 89, or both, and nature will do the rest. Islands erode best at about 20°, with the forefinger along the coast."
+
+spec fn can_follow(sea: Archipelago, suggestion: Suggestion) -> Bool {
+  every chain in sea.chains { suggestion.island != chain.island }
+}
+
+spec fn adds_throw(before: Archipelago, after: Archipelago, suggestion: Suggestion) -> Bool {
+  count = before.chains.size
+  after.chains.size == count + 1
+    and after.chains[..count] == before.chains
+    and (suggestion.island is none or suggestion.island == after.chains[count].island)
+    and (suggestion.angle is none or suggestion.angle == after.chains[count].angle)
+}
+
+test "left to itself, the lesson throws each island once" (seed: Int) {
+  var lesson = Lesson.new(seed)
+  for _ in 0..3 { expect lesson.answer(:throw(Suggestion {})) == :thrown }
+  expect lesson.is_over()
+}
+
+test "an island can't be thrown twice" {
+  var lesson = Lesson.new(1)
+  expect lesson.answer(requests.parse("doily 33")) == :thrown
+  expect lesson.answer(requests.parse(each("doily", "flatsay 20"))) is :remark(_)
+  expect lesson.sea.chains[1..].map(chain => (chain.island, chain.angle)) == [(:doily, 33)]
+}
