@@ -35,7 +35,7 @@ pub fn Archipelago.whole_islands(self) -> List<Island> {
 }
 
 pub fn Archipelago.throw(edit self, island: Island, angle: Angle) {
-  require @is_whole(island)
+  proved require @is_whole(island)
 
   // Earlier chains stay as they were, and the new one is the one that was asked for.
   claim @chains.size == (old @chains).size + 1 and @chains[..@chains.size - 1] == old @chains

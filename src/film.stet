@@ -234,7 +234,7 @@ fn Film.overview(self, pose: Pose) -> Stage {
       view.stand(from + mile, @hop_y(at, @hop_x(at) + columns_per_mile * mile) - 1, ".", :blue)
     }
 
-    view.label(to, afloat, sketches.far_islet, :green)
+    view.far_islet(to, islet.first_lot())
     view.measure(from, to, islet.gap)
   }
 

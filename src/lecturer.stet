@@ -125,3 +125,5 @@ pub fn after_word(turn: Int) -> Text {
     turn,
   )
 }
+
+pub const farewell = "And that is how the islands formed. The process is quite finished, and there is no reason to live anywhere pointed. Next week: mountains, and who left them there."

@@ -3,6 +3,7 @@ import cli
 import io
 import ./board { Board, Frame }
 import ./chalk
+import ./chart
 import ./film
 import ./lesson { Lesson }
 import ./requests
@@ -45,6 +46,8 @@ fn teach(seed: Int) {
     play(edit slate, film.latest_throw(lesson.sea, seed))
     if not ask(edit lesson, edit input) { break }
   }
+
+  for row in chart.frame(lesson.sea).rows() { Console.print(chalk.plain(row)) }
 }
 
 fn main() -> u8 {

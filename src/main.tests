@@ -1,6 +1,7 @@
 // These tests run the whole program, and look only at what it prints.
 import server/scenarios { run_command }
 import ./islands { Island }
+import ./skipping { Angle }
 
 fn transcript(input: [u8], seed: Int = 1) -> Text {
   var printed = ""
@@ -41,4 +42,59 @@ test "with no input the lesson continues to its end, and a seed repeats it" with
 
 test "a line that isn't text is only unclear" with scenarios {
   expect transcript(concat([[0xff, 0x1b], "\nmap\n"])).contains("That isn't on the syllabus.")
+}
+
+// The column and symbol of each islet that's drawn on a line, from west to east.
+fn islets_on(line: Str) -> List<(Int, Char)> {
+  glyphs = line.char_list()
+  var found = List<(Int, Char)>()
+  for x in 1..glyphs.size - 1 {
+    if glyphs[x - 1] == '▒' and glyphs[x + 1] == '▒' and "☼⌂@[]\"".char_list().has(glyphs[x]) {
+      found.push((x, glyphs[x]))
+    }
+  }
+
+  found
+}
+
+fn miles_from(origin: Int, islets: [(Int, Char)]) -> List<(Int, Char)> {
+  islets.map(((x, symbol)) => (x - origin, symbol)).sorted_by(islet => islet.0)
+}
+
+// An island's islets as they were drawn after its throw, four rows above its name.
+fn watched(lines: [Str], island: Island) -> List<(Int, Char)> {
+  at = lines.find_where(line => line.contains("{island.title}, eroded at")) else panic("not thrown")
+  origin = lines[at - 2].char_list().find('|') else panic("no measure")
+  miles_from(origin, islets_on(lines[at - 4]))
+}
+
+// Its islets on the map, which are the unbroken run of rows around the chain's name.
+fn mapped(lines: [Str], island: Island) -> List<(Int, Char)> {
+  name = "{island.title.upper_ascii()} CHAIN"
+  var top = lines.find_where(line => line.contains(name)) else panic("not on the map")
+  var bottom = top
+  while not islets_on(lines[top - 1]).is_empty() { top -= 1 }
+  while not islets_on(lines[bottom + 1]).is_empty() { bottom += 1 }
+
+  ruler = lines.last_where(line => line.contains("+---------+")) else panic("no ruler")
+  origin = ruler.char_list().find('+') else panic("no ruler")
+  miles_from(origin, lines[top..bottom + 1].flat_map(line => islets_on(line)))
+}
+
+test "the map has the islets that were watched, at the same miles" (angles: [Angle; 3], seed: Int)
+    with scenarios {
+  set_time_limit(120s)
+  printed = transcript("skillet {angles[0]}\ndoily {angles[1]}\nbannock {angles[2]}\n", seed)
+  lines = printed.lines()
+  for island in Island.all {
+    expect not watched(lines, island).is_empty()
+    expect mapped(lines, island) == watched(lines, island)
+  }
+}
+
+test "a lesson that's ended at once still links the halves of the pub" with scenarios {
+  closing = transcript("map\n", seed: 3).split_text("AS WE FIND THEM").last() else panic("no map")
+  expect closing.contains("9 ▒[▒ Left Pub") and closing.contains("=6 ▒]▒ Right Pub")
+  expect closing.contains("6 miles, 36 minutes") and closing.contains("15:00 > 15:36")
+  expect closing.count("(not yet eroded)") == 3
 }

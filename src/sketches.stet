@@ -29,9 +29,6 @@ const doily = `
   |_n_| ┊ |#|  ┊  @   ┊|IIn| ┊|InI| ┊|on|@@┊
   `
 
-// An islet from far away, both on the board and on the map.
-pub const far_islet = "▒▲▒"
-
 pub const knobble = `
         /\
        /▒▒\
@@ -66,6 +63,25 @@ pub fn draw_lot(edit picture: Picture, x: Int, y: Int, island: Island, lot: Lot)
       if glyph == sheep { picture.dot(x + at, y - 2 + down, sheep, :white) }
     }
   }
+}
+
+pub const key = "☼ light  ⌂ building  @ sheep  [ ] pub  \" grass"
+
+fn symbol(lot: Lot) -> Char {
+  match lot {
+    :lighthouse => '☼'
+    :left_pub => '['
+    :right_pub => ']'
+    _ if lot.half_buildings > 0 => '⌂'
+    _ if lot.sheep > 0 => sheep
+    else => '"'
+  }
+}
+
+// Draws an islet from far away, centered on column x. The film and the map both show it this way.
+pub fn draw_far_islet(edit picture: Picture, x: Int, y: Int, lot: Lot) {
+  picture.write(x - 1, y, "▒ ▒", :green)
+  picture.dot(x, y, symbol(lot), :white)
 }
 
 test "each lot is drawn within its width, with exactly its own sheep" {

@@ -54,6 +54,10 @@ pub fn Stage.land(edit self, x: Int, y: Int, island: Island, lots: [Lot], is_til
   }
 }
 
+pub fn Stage.far_islet(edit self, x: Int, lot: Lot) {
+  sketches.draw_far_islet(edit @picture, x - @camera, afloat, lot)
+}
+
 // Marks the distance between two columns, under the water.
 pub fn Stage.measure(edit self, from: Int, to: Int, miles: Int) {
   @stand(from, waterline + 1, "|{"-".repeat(to - from - 1)}|", :blue)
