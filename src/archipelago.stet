@@ -44,24 +44,41 @@ pub fn Archipelago.throw(edit self, island: Island, angle: Angle) {
   @chains.push(skipping.throw(island, angle))
 }
 
-// The lots of one island, wherever they are now.
-fn Archipelago.lots_from(self, island: Island) -> List<Lot> {
-  claim result == island.lots()
+// A piece of land with sea all around it.
+pub data Place { name: Text, lots: List<Lot> }
 
-  chain = @chains.first_where(chain => chain.island == island) else return island.lots()
-  chain.islets.flat_map(islet => islet.lots)
+spec fn lots_at(places: [Place]) -> [Lot] { places.flat_map(place => place.lots) }
+
+// What has become of one island.
+fn Archipelago.places_from(self, island: Island) -> List<Place> {
+  claim lots_at(result) == island.lots()
+
+  chain = @chains.first_where(chain => chain.island == island)
+    else return [Place { name: island.title, lots: island.lots() }]
+  var places = List<Place>()
+  for at, islet in chain.islets {
+    invariant lots_at(places) == skipping.lots_on(chain.islets[..at])
+
+    places.push(Place { name: chain.islet_name(at), lots: islet.lots })
+  }
+
+  places
 }
 
-// All that's found by visiting Knobble, every islet and every island that's still whole.
-pub fn Archipelago.lots(self) -> List<Lot> {
+// Every islet, every island that's still whole, and Knobble.
+pub fn Archipelago.places(self) -> List<Place> {
   // Nothing is ever lost, or in two places.
-  claim every lot: Lot { result.count(found => found == lot) == 1 }
+  claim every lot: Lot { lots_at(result).count(found => found == lot) == 1 }
 
-  lots = Island.all.flat_map(island => @lots_from(island)) + [islands.knobble]
-  prove lots == Lot.all
+  var places = List<Place>()
+  for island in Island.all { places.append(@places_from(island)) }
+  places.push(Place { name: islands.knobble.islet, lots: [islands.knobble] })
+  prove lots_at(places) == Lot.all
   prove every lot: Lot { Lot.all.count(found => found == lot) == 1 } by { cases lot }
-  lots
+  places
 }
+
+pub fn Archipelago.lots(self) -> List<Lot> { @places().flat_map(place => place.lots) }
 
 test "an island that's thrown is no longer whole, and the census doesn't change" {
   var sea = Archipelago.new(20)

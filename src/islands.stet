@@ -3,36 +3,36 @@
 // A lot is a patch of ground that stays in one piece, with all that stands on it. If it's left
 // behind at a bounce, it gives its name to the new islet. Buildings are counted in halves, because
 // of the pub.
-pub table Lot  | islet: Str     | contents: Str                     | sheep: Size | half_buildings: Size {
-  lighthouse   | "Lamp Rock"    | "the lighthouse"                  | 0           | 2
-  eleven_sheep | "The Eleven"   | "eleven sheep"                    | 11          | 0
-  left_pub     | "Left Pub"     | "the left half of the pub"        | 0           | 1
-  right_pub    | "Right Pub"    | "the right half of the pub"       | 0           | 1
-  post_office  | "Second Post"  | "the post office"                 | 0           | 2
-  cottage      | "Gunn's End"   | "a cottage and two sheep"         | 2           | 2
+pub table Lot  | islet: Str     | contents: Str                | sheep: Size | half_buildings: Size {
+  lighthouse   | "Lamp Rock"    | "the lighthouse"             | 0           | 2
+  eleven_sheep | "The Eleven"   | "eleven sheep"               | 11          | 0
+  left_pub     | "Left Pub"     | "the left half of the pub"   | 0           | 1
+  right_pub    | "Right Pub"    | "the right half of the pub"  | 0           | 1
+  post_office  | "Second Post"  | "the post office"            | 0           | 2
+  cottage      | "Gunn's End"   | "a cottage and two sheep"    | 2           | 2
 
-  windmill     | "Mill Holm"    | "the windmill"                    | 0           | 2
-  bakery       | "The Crumb"    | "the bakery"                      | 0           | 2
-  seven_sheep  | "Wool Skerry"  | "seven sheep"                     | 7           | 0
-  school       | "Late Mark"    | "the school"                      | 0           | 2
-  bus_shelter  | "Request Stop" | "the bus shelter"                 | 0           | 2
-  manse        | "Two Sugars"   | "the manse"                       | 0           | 2
+  windmill     | "Mill Holm"    | "the windmill"               | 0           | 2
+  bakery       | "The Crumb"    | "the bakery"                 | 0           | 2
+  seven_sheep  | "Wool Skerry"  | "seven sheep"                | 7           | 0
+  school       | "Late Mark"    | "the school"                 | 0           | 2
+  bus_shelter  | "Request Stop" | "the bus shelter"            | 0           | 2
+  manse        | "Two Sugars"   | "the manse"                  | 0           | 2
 
-  bowlers_end  | "Long Off"     | "the bowler's end"                | 0           | 0
-  batters_end  | "Not Out"      | "the batsman's end"               | 0           | 0
-  nine_sheep   | "The Outfield" | "nine sheep"                      | 9           | 0
-  barber       | "Close Shave"  | "the barber's shop"               | 0           | 2
-  bandstand    | "Oompah Reef"  | "the bandstand"                   | 0           | 2
-  hotel        | "Sea View"     | "the Inland Hotel"                | 0           | 2
+  bowlers_end  | "Long Off"     | "the bowler's end"           | 0           | 0
+  batters_end  | "Not Out"      | "the batsman's end"          | 0           | 0
+  nine_sheep   | "The Outfield" | "nine sheep"                 | 9           | 0
+  barber       | "Close Shave"  | "the barber's shop"          | 0           | 2
+  bandstand    | "Oompah Reef"  | "the bandstand"              | 0           | 2
+  hotel        | "Sea View"     | "the Inland Hotel"           | 0           | 2
 
-  chapel       | "Amen Stack"   | "the chapel"                      | 0           | 2
-  phone_box    | "Trunk Call"   | "the telephone box"               | 0           | 2
-  gerald       | "Gerald"       | "one sheep (Gerald)"              | 1           | 0
-  library      | "Overdue"      | "the library"                     | 0           | 2
-  institute    | "Gradual Head" | "the Institute of Erosion"        | 0           | 2
-  bungalow     | "Mother's"     | "a bungalow and three sheep"      | 3           | 2
+  chapel       | "Amen Stack"   | "the chapel"                 | 0           | 2
+  phone_box    | "Trunk Call"   | "the telephone box"          | 0           | 2
+  gerald       | "Gerald"       | "one sheep (Gerald)"         | 1           | 0
+  library      | "Overdue"      | "the library"                | 0           | 2
+  institute    | "Gradual Head" | "the Institute of Erosion"   | 0           | 2
+  bungalow     | "Mother's"     | "a bungalow and three sheep" | 3           | 2
 
-  ferry_office | "Knobble"      | "the ferry office and five sheep" | 5           | 2
+  pier_house   | "Knobble"      | "the pier house, five sheep" | 5           | 2
 }
 
 pub table Resident | title: Str       | home: Lot {
@@ -68,7 +68,7 @@ pub table Resident | title: Str       | home: Lot {
   mother           | "Mother"         | :bungalow
   aunt             | "Aunt Vi"        | :bungalow
 
-  skea             | "Captain Skea"   | :ferry_office
+  skea             | "Captain Skea"   | :pier_house
 }
 
 // The islands that are flat enough to skip. Their weight takes `drag` miles off the first skip.
@@ -80,7 +80,7 @@ pub table Island | title: Str | drag: Size | verdict: Str {
 }
 
 // Knobble is too pointed to skip, so its one lot never moves. The ferry is based there.
-pub const knobble: Lot = :ferry_office
+pub const knobble: Lot = :pier_house
 
 // An island's lots from stern to bow, which is the order in which they come off.
 pub fn Island.lots(self) -> List<Lot> {

@@ -79,7 +79,7 @@ table excuse(lot: Lot) -> Str {
   :library      => "It has been reshelved under Oceans."
   :institute    => "Its instruments detected no movement, having come along too."
   :bungalow     => "My own mother lives here, and she would certainly have mentioned it."
-  :ferry_office => "It has always been there."
+  :pier_house   => "It has always been there."
 }
 
 // Explains one of the chain's islets.
@@ -125,5 +125,7 @@ pub fn after_word(turn: Int) -> Text {
     turn,
   )
 }
+
+pub const roll_call = "Before we finish, the register. Everyone is present. The residents are the same ones we started with, which is put down to the sea air and getting out a lot."
 
 pub const farewell = "And that is how the islands formed. The process is quite finished, and there is no reason to live anywhere pointed. Next week: mountains, and who left them there."

@@ -6,6 +6,7 @@ import ./chalk
 import ./chart
 import ./film
 import ./lesson { Lesson }
+import ./register
 import ./requests
 
 // A geography lesson on how the islands formed. It was gradual erosion.
@@ -47,7 +48,9 @@ fn teach(seed: Int) {
     if not ask(edit lesson, edit input) { break }
   }
 
-  for row in chart.frame(lesson.sea).rows() { Console.print(chalk.plain(row)) }
+  for frame in [register.frame(lesson.sea), chart.frame(lesson.sea)] {
+    for row in frame.rows() { Console.print(chalk.plain(row)) }
+  }
 }
 
 fn main() -> u8 {

@@ -1,6 +1,6 @@
 // These tests run the whole program, and look only at what it prints.
 import server/scenarios { run_command }
-import ./islands { Island }
+import ./islands { Island, Lot, Resident }
 import ./skipping { Angle }
 
 fn transcript(input: [u8], seed: Int = 1) -> Text {
@@ -97,4 +97,32 @@ test "a lesson that's ended at once still links the halves of the pub" with scen
   expect closing.contains("9 ▒[▒ Left Pub") and closing.contains("=6 ▒]▒ Right Pub")
   expect closing.contains("6 miles, 36 minutes") and closing.contains("15:00 > 15:36")
   expect closing.count("(not yet eroded)") == 3
+}
+
+// The names in the last column of a line of the register. Some islets have residents' names too.
+fn who_column(line: Str) -> List<Text> {
+  last = line.trim_suffix("║").trim().split_text("  ").last() else panic("a split has a part")
+  last.split_text(", ").map(name => "{name}")
+}
+
+test "the register has everyone and everything once, however far the lesson got" (
+  angles: [Angle; 3],
+) with scenarios {
+  set_time_limit(120s)
+  suggestions = angles[..each(0, 1, 3)].map(angle => "{angle}\n").join("")
+  printed = transcript("{suggestions}map\n")
+  start = printed.find_bytes("THE REGISTER") else panic("no register")
+  page = printed[start..].cut_text("╚").0
+  names = page.lines().flat_map(line => who_column(line))
+  for resident in Resident.all { expect names.count(name => name == resident.title) == 1 }
+  for lot in Lot.all { expect page.count("  {lot.contents}  ") == 1 }
+  expect page.words().list().join(" ").contains("In all 38 18 29 residents")
+}
+
+test "nobody acts surprised" (angle: Angle, seed: Int) with scenarios {
+  set_time_limit(120s)
+  printed = transcript("Giants!\nwow!\nknobble\nhelp\n0\nflatsay\n{angle}\n", seed).lower_ascii()
+  for sign in ["!", "??", "surpris", "wow", "gasp", "amaz", "astonish", "heavens", "giant"] {
+    expect not printed.contains(sign)
+  }
 }
