@@ -1,60 +1,62 @@
 // Gives the lesson: shows each throw, and asks the class for a suggestion before the next.
 import cli
 import io
-import ./board { Board, Frame }
-import ./chalk
 import ./chart
 import ./film
 import ./lesson { Lesson }
 import ./register
 import ./requests
+import ./screen { Preferences, Screen }
 
 // A geography lesson on how the islands formed. It was gradual erosion.
 data Options {
-  seed: Int?,  // give the same lesson again
+  seed: Int?,          // give the same lesson again
+  pauses: Size = 100,  // how long the pauses are, as a percentage
+  stills: Bool,        // print the main frames one below another, and don't animate
+  color: Bool,         // use color even in a pipe
 }
 
-Options is cli.Cli { seed as "--seed N" }
-
-fn play(edit slate: Board, frames: [Frame]) {
-  for frame in frames {
-    picture = slate.redraw(frame.picture)
-    if not frame.is_still { continue }
-    for row in (Frame { ..frame, picture }).rows() { Console.print(chalk.plain(row)) }
-  }
-}
+Options is cli.Cli { seed as "--seed N", pauses as "--pauses PERCENT" }
 
 // Asks until something has been thrown, and returns false if it's time for the map instead.
-fn ask(edit lesson: Lesson, edit input: io.Reader) -> Bool {
+fn ask(edit lesson: Lesson, edit input: io.Reader, output: Screen) -> Bool {
   while not lesson.is_over() {
-    for line in lesson.prompt() { Console.print(line) }
+    for line in lesson.prompt() { output.say(line) }
 
     // Once the input has ended, nobody has anything to suggest, and the lesson continues.
     typed = input.read_line() else []
     match lesson.answer(requests.parse(typed.utf8_lossy())) {
       :thrown => return true
       :finished => return false
-      :remark(remark) => for line in board.wrap(remark, chalk.width) { Console.print(line) }
+      :remark(remark) => output.say(remark)
     }
   }
 
   false
 }
 
-fn teach(seed: Int) {
-  var lesson = Lesson.new(seed), slate = Board.new(seed), input = io.stdin()
+fn teach(seed: Int, preferences: Preferences) {
+  var lesson = Lesson.new(seed), output = Screen.new(preferences, seed), input = io.stdin()
   loop {
-    play(edit slate, film.latest_throw(lesson.sea, seed))
-    if not ask(edit lesson, edit input) { break }
+    output.play(film.latest_throw(lesson.sea, seed))
+    if not ask(edit lesson, edit input, output) { break }
   }
 
-  for frame in [register.frame(lesson.sea), chart.frame(lesson.sea)] {
-    for row in frame.rows() { Console.print(chalk.plain(row)) }
-  }
+  output.write_up(register.frame(lesson.sea))
+  output.write_up(chart.frame(lesson.sea))
 }
 
 fn main() -> u8 {
   options = cli.read<Options>("islands") catch e { return cli.report(e) }
-  teach(options.seed else Random.below(10_000)) catch e { return io.report(1, "islands: {e}") }
+  preferences = Preferences {
+    stills: options.stills,
+    color: options.color,
+    pause_percent: options.pauses,
+  }
+
+  teach(options.seed else Random.below(10_000), preferences) catch e {
+    return io.report(1, "islands: {e}")
+  }
+
   0
 }

@@ -1,5 +1,5 @@
 // These tests run the whole program, and look only at what it prints.
-import server/scenarios { run_command }
+import server/scenarios { run_command, start_command }
 import ./islands { Island, Lot, Resident }
 import ./skipping { Angle }
 
@@ -125,4 +125,34 @@ test "nobody acts surprised" (angle: Angle, seed: Int) with scenarios {
   for sign in ["!", "??", "surpris", "wow", "gasp", "amaz", "astonish", "heavens", "giant"] {
     expect not printed.contains(sign)
   }
+}
+
+const escape = "\u{1b}"
+
+test "a pipe gets no escape codes unless it asks for color" with scenarios {
+  expect not transcript("map\n").contains(escape)
+  scenarios.run(main, autostart: false, () => {
+    colored = run_command("--color", input: "map\n").stdout
+    expect colored.contains("{escape}[48;5;235m") and not colored.contains("{escape}[22F")
+  })
+}
+
+test "a terminal gets the animation, unless it's too small or stills were asked for"
+    with scenarios {
+  set_time_limit(120s)
+  (arguments, columns, rows, is_animated) =
+    each(("", 80, 24, true), ("--stills", 80, 24, false), ("", 79, 24, false), ("", 80, 22, false))
+  scenarios.run(main, autostart: false, () => {
+    lesson = start_command(arguments, has_terminal: true)
+    lesson.resize(columns, rows)
+    expect lesson.wait_for_exit(20s) is none
+    expect not lesson.terminal_output().contains("Any suggestions?")
+
+    expect lesson.wait_for_exit(5m) is none
+    expect lesson.terminal_output().contains("Any suggestions?")
+    expect lesson.terminal_output().contains("{escape}[22F") == is_animated
+
+    lesson.type_text("map\n")
+    expect lesson.wait_for_exit(1m) == 0
+  })
 }

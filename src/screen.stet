@@ -1,0 +1,72 @@
+// Prints the lesson, always as whole lines. On a terminal, each frame goes over the one before it.
+// Anywhere else, the stills go one below another.
+import colors { ColorSupport }
+import tasks
+import terminal
+import ./board { Board, Frame }
+import ./chalk
+
+const line_time = 150ms  // For a page that's too tall to appear all at once.
+
+pub data Preferences { stills: Bool, color: Bool, pause_percent: Size }
+
+pub type Screen { slate: Board, palette: ColorSupport, may_animate: Bool, pause_percent: Size }
+
+pub fn Screen.new(preferences: Preferences, seed: Int) -> Screen {
+  found = terminal.palette(:output)
+  Screen {
+    slate: Board.new(seed),
+    palette: if preferences.color and found is :plain | :no_color { :ansi256 } else { found },
+    may_animate: found != :plain and not preferences.stills,
+    pause_percent: if Terminal.is_terminal(:output) { preferences.pause_percent } else { 0 },
+  }
+}
+
+fn Screen.pause(self, time: Duration) {
+  if @pause_percent > 0 { _ = tasks.sleep(time * @pause_percent / 100) }
+}
+
+// The cursor can only go back over a frame that hasn't wrapped or scrolled off the top.
+fn has_room_for(rows: [chalk.Row]) -> Bool {
+  Terminal.size(:output) is :ok(columns, lines) and columns >= rows[0].size and lines > rows.size
+}
+
+// Plays a film whose frames are all one size. The last of them stays on the screen.
+pub fn Screen.play(edit self, frames: [Frame]) {
+  var is_overwriting = false
+  for frame in frames {
+    rows = Frame { ..frame, picture: @slate.redraw(frame.picture) }.rows()
+    is_animated = @may_animate and has_room_for(rows)
+    if is_animated or frame.is_still {
+      rewind = if is_animated and is_overwriting { "\u{1b}[{rows.size}F" } else { "" }
+      Console.print(rewind + rows.map(row => chalk.paint(row, @palette)).join("\n"))
+      @pause(if is_animated { frame.hold } else { frame.hold + 3s })
+    }
+
+    is_overwriting = is_animated
+  }
+}
+
+// Writes up a page a line at a time, on a board that has been washed for once.
+pub fn Screen.write_up(self, page: Frame) {
+  for row in page.rows() {
+    Console.print(chalk.paint(row, @palette))
+    @pause(line_time)
+  }
+
+  @pause(page.hold)
+}
+
+// Says something to the class, below the board.
+pub fn Screen.say(self, words: Str) {
+  for line in board.wrap(words, chalk.width) {
+    padded = " {line}".pad_end(chalk.width + 2)
+    Console.print(
+      if @palette is :plain | :no_color {
+        line
+      } else {
+        chalk.paint(chalk.row_of(padded, :yellow), @palette)
+      }
+    )
+  }
+}
