@@ -18,8 +18,10 @@ pub data Frame {
   is_still: Bool,
 }
 
-// What the eraser missed of one mark, and how many more frames it will last.
-data Smear { glyph: Char, frames_left: Int }
+// What the eraser missed of one mark. Its age and lifetime are in frames.
+data Smear { glyph: Char, age: Int = 0, lifetime: Int }
+
+const longest_smear = 40
 
 pub type Board { rng: random.Rng, last: Picture, smears: Map<(Int, Int), Smear> }
 
@@ -29,18 +31,20 @@ pub fn Board.new(seed: Int) -> Board {
 
 // Rubs out the last picture, not very well, and returns the new one with the smears behind it.
 pub fn Board.redraw(edit self, picture: Picture) -> Picture {
-  for _, edit smear in @smears { smear.frames_left -= 1 }
+  for _, edit smear in @smears { smear.age += 1 }
   for y, row in @last.rows {
     for x, cell in row {
       // The sea is always moving, and would fog the whole board.
       if cell is some(mark) and mark.glyph != ' ' and mark.chalk != :water and @rng.chance(0.5) {
-        @smears[(x, y)] = Smear { glyph: mark.glyph, frames_left: @rng.between(1, 6) }
+        is_stubborn = @rng.chance(0.3)
+        lifetime = @rng.between(1, if is_stubborn { longest_smear } else { 6 })
+        @smears[(x, y)] = Smear { glyph: mark.glyph, lifetime }
       }
     }
   }
 
   @smears.retain(
-    ((x, y), smear) => smear.frames_left > 0
+    ((x, y), smear) => smear.age < smear.lifetime
       and y < picture.rows.size
       and picture.rows[y][x] is none
   )
@@ -48,7 +52,7 @@ pub fn Board.redraw(edit self, picture: Picture) -> Picture {
 
   var smeared = copy picture
   for (x, y), smear in @smears {
-    smeared.dot(x, y, smear.glyph, if smear.frames_left > 3 { :smear } else { :dust })
+    smeared.dot(x, y, smear.glyph, if smear.age < 2 { :smear } else { :dust })
   }
 
   smeared

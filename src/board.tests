@@ -11,7 +11,10 @@ test "about half of an old picture lingers, and then fades away" {
   expect board.redraw(scribble()) == scribble()
   expect 70 < marks(board.redraw(Picture.new(picture_height))) < 130
 
-  for _ in 0..20 { _ = board.redraw(Picture.new(picture_height)) }
+  for _ in 0..10 { _ = board.redraw(Picture.new(picture_height)) }
+  expect 0 < marks(board.redraw(Picture.new(picture_height))) < 50
+
+  for _ in 0..longest_smear { _ = board.redraw(Picture.new(picture_height)) }
   expect marks(board.redraw(Picture.new(picture_height))) == 0
 }
 
