@@ -38,3 +38,29 @@ test "the giants say one word in each century, at its end" {
     if sea.whole_islands().first() is some(island) { sea.throw(island, angle) }
   }
 }
+
+test "every caption of every throw fits beside the lecturer" {
+  set_time_limit(120s)
+  island = each(islands.Island.all[1..])
+  for angle in 1..=89 {
+    var sea = Archipelago.new(18 + angle % 8)
+    sea.throw(island, angle)
+    for frame in latest_throw(sea, seed: angle) {
+      expect board.caption_lines(frame.caption).size <= board.caption_height
+    }
+  }
+}
+
+test "the opening and closing captions fit too" {
+  frames = latest_throw(Archipelago.new(each(18..=25)), seed: each(0..4))
+  for caption in frames.map(frame => frame.caption) + [lecturer.roll_call, lecturer.farewell] {
+    expect board.caption_lines(caption).size <= board.caption_height
+  }
+}
+
+test "every sheep on a thrown island is drawn after each bounce" {
+  counts = stills(Archipelago.new(20))
+    .filter(frame => frame.caption.contains("miles on") or frame.caption.starts_with("Grain"))
+    .map(frame => text_of(frame).count("@"))
+  expect counts == [13, 13, 13, 13, 13, 13, 13]
+}

@@ -1,0 +1,77 @@
+#!/usr/bin/env python3
+# Runs the built program at every angle, and checks its closing map against what it showed.
+import os
+import pty
+import re
+import subprocess
+import termios
+
+PROGRAM = os.environ["PROGRAM"]
+ISLET = re.compile(r"(\d+) ▒(.)▒ ")
+
+
+def lesson(typed, seed):
+    run = subprocess.run(
+        [PROGRAM, f"--seed={seed}"], input=typed.encode(), capture_output=True, timeout=60
+    )
+    assert (run.returncode, run.stderr) == (0, b""), run.stderr
+    return run.stdout.decode()
+
+
+def watched_gaps(printed, island):
+    boards = [board for board in printed.split("╔") if f", {island} · Year" in board]
+    return [int(gap) for board in boards for gap in re.findall(r"(\d+) miles on", board)]
+
+
+# Measures a chain with the map's own ruler, and checks that its labels agree.
+def mapped_gaps(printed, island):
+    lines = printed.split("AS WE FIND THEM")[1].splitlines()
+    mile = next(line.index("+") for line in lines if "+---------+" in line)
+    top = bottom = next(y for y, line in enumerate(lines) if f"{island.upper()} CHAIN" in line)
+    while ISLET.search(lines[top - 1]):
+        top -= 1
+    while ISLET.search(lines[bottom + 1]):
+        bottom += 1
+
+    gaps = []
+    for islet in sorted(map(ISLET.search, lines[top : bottom + 1]), key=lambda m: m.start(2)):
+        gaps.append(islet.start(2) - mile)
+        mile = islet.start(2)
+        assert gaps[-1] == int(islet[1]), islet
+    return gaps
+
+
+for angle in range(1, 90):
+    printed = lesson(f"bannock {angle}\nskillet {angle}\ndoily {angle}\n", seed=angle)
+    assert all(len(line) <= 80 for line in printed.splitlines()), angle
+    assert "!" not in printed, angle
+    assert re.search(r"In all +38 +18 +29 residents", printed), angle
+    for island in ["Flatsay", "Bannock", "Skillet", "Doily"]:
+        gaps = mapped_gaps(printed, island)
+        assert gaps == watched_gaps(printed, island), (angle, island)
+        assert all(near > far for near, far in zip(gaps, gaps[1:])), (angle, island)
+
+    pub_gap = mapped_gaps(printed, "Flatsay")[3]
+    assert f"{pub_gap} ▒]▒ Right Pub" in printed and f"Throw: {pub_gap} miles" in printed, angle
+
+# A very long line is only another thing that isn't on the syllabus.
+assert "syllabus" in lesson("erosion " * 1_000_000 + "\nmap\n", seed=1)
+
+# On a real terminal, frames are drawn over one another, and the colors are put back at the end.
+ours, theirs = pty.openpty()
+termios.tcsetwinsize(theirs, (24, 80))
+child = subprocess.Popen(
+    [PROGRAM, "--pauses", "0"],
+    stdin=subprocess.DEVNULL,
+    stdout=theirs,
+    env={"TERM": "xterm-256color"},
+)
+os.close(theirs)
+shown = b""
+try:
+    while chunk := os.read(ours, 1 << 16):
+        shown += chunk
+except OSError:  # Linux reports the end of a terminal's output this way.
+    pass
+assert child.wait(timeout=60) == 0
+assert shown.count(b"\x1b[22F") > 400 and shown.endswith(b"\x1b[0m\r\n")
