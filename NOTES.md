@@ -18,3 +18,20 @@
 5. The island and angle that I suggest are the ones thrown, and a line that can't be followed throws
    nothing.
 6. Nobody acts surprised, and the giants say one word a century.
+
+## Other rules
+- An island has six lots, and each bounce leaves the sternmost behind. When the next skip would be
+  under 4 miles, all that's still aboard settles as one islet, named after its first lot.
+- An island that lands without a bounce keeps its own name.
+- Left to themselves, the giants throw Flatsay at 18° to 25°, and the others at 12° to 34°.
+- Knobble is too pointed to throw, and an islet can't be thrown again.
+- The prompt waits for as long as it takes. After the fourth throw there's none, and the map follows.
+- The first letters of an island's name will do, in either case. A line that's only partly
+  understood is refused whole, and what was typed is never printed back.
+- `end`, `quit`, `q` and `exit` mean `map`, so every lesson that isn't interrupted closes on the map.
+  Islands that weren't thrown are on it as "not yet eroded".
+- The map's miles are measured eastward, a column to a mile. Each islet has its own row so that its
+  label fits, and north and south aren't to scale.
+- Each half of the pub counts as half a building.
+- Close-ups show only people who are still in the air.
+- The exit code is 0 after the map, 1 if the input can't be read, and 2 for a wrong option.
