@@ -74,7 +74,7 @@ pub fn Archipelago.places(self) -> List<Place> {
   for island in Island.all { places.append(@places_from(island)) }
   places.push(Place { name: islands.knobble.islet, lots: [islands.knobble] })
   prove lots_at(places) == Lot.all
-  prove every lot: Lot { Lot.all.count(found => found == lot) == 1 } by { cases lot }
+  prove every lot: Lot { Lot.all.count(found => found == lot) == 1 }
   places
 }
 
