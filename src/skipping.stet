@@ -26,9 +26,16 @@ pub type Chain {
   // All that was on the island is on its islets, once, and no islet is bare.
   claim lots_on(@islets) == @island.lots()
   claim @islets.size >= 1, every islet in @islets { islet.lots.size >= 1 }
-  // The gaps shrink, and never close up.
+  // The gaps shrink, and no skip is under 4 miles.
   claim every at in 1..@islets.size { @islets[at].gap < @islets[at - 1].gap }
-  claim every islet in @islets { islet.gap >= shortest_skip }
+  claim every islet in @islets { 4 <= islet.gap <= longest_reach }
+  // The gaps are the skips: the first flight, and then what each bounce leaves of the one before.
+  claim @islets[0].gap == first_gap(@island, @angle)
+  claim every at in 1..@islets.size { @islets[at].gap == next_gap(@islets[at - 1].gap, @angle) }
+  // Each bounce leaves just one lot behind.
+  claim every at in 0..@islets.size - 1 { @islets[at].lots.size == 1 }
+  // Several lots settle together only if the next skip would be under 4 miles.
+  claim every islet in @islets { islet.lots.size == 1 or next_gap(islet.gap, @angle) < 4 }
 
 // The miles from the giant to an islet.
 pub fn Chain.mile(self, at: Size) -> Int { @islets[..at + 1].sum(islet => islet.gap) }
