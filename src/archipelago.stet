@@ -49,9 +49,33 @@ pub data Place { name: Text, lots: List<Lot> }
 
 spec fn lots_at(places: [Place]) -> [Lot] { places.flat_map(place => place.lots) }
 
+// An island that's in one piece has its own name, and any other place is named after its first lot.
+spec fn is_named_rightly(place: Place) -> Bool {
+  place.lots.size >= 1
+    and if every island: Island { place.lots != island.lots() } {
+      place.name == place.lots[0].islet
+    } else {
+      every island: Island {
+        if place.lots == island.lots() { place.name == island.title }
+      }
+    }
+}
+
+// Whether these lots are one of the places, with nothing else on it.
+spec fn stand_alone(places: [Place], lots: [Lot]) -> Bool {
+  any place in places { place.lots == lots }
+}
+
 // What has become of one island.
 fn Archipelago.places_from(self, island: Island) -> List<Place> {
   claim lots_at(result) == island.lots()
+  claim every place in result { is_named_rightly(place) }
+  claim if @is_whole(island) { stand_alone(result, island.lots()) }
+  claim every chain in @chains {
+    if chain.island == island {
+      every islet in chain.islets { stand_alone(result, islet.lots) }
+    }
+  }
 
   chain = @chains.first_where(chain => chain.island == island)
     else return [Place { name: island.title, lots: island.lots() }]
@@ -69,6 +93,17 @@ fn Archipelago.places_from(self, island: Island) -> List<Place> {
 pub fn Archipelago.places(self) -> List<Place> {
   // Nothing is ever lost, or in two places.
   claim every lot: Lot { lots_at(result).count(found => found == lot) == 1 }
+
+  // Each islet is a place, and so is each island that hasn't been thrown.
+  claim every chain in @chains {
+    every islet in chain.islets { stand_alone(result, islet.lots) }
+  }
+
+  claim every island: Island {
+    if @is_whole(island) { stand_alone(result, island.lots()) }
+  }
+
+  claim every place in result { is_named_rightly(place) }
 
   var places = List<Place>()
   for island in Island.all { places.append(@places_from(island)) }
