@@ -1,0 +1,35 @@
+// What the tests of several pages share.
+import ./archipelago { Archipelago }
+import ./board { Frame }
+import ./chalk
+import ./skipping { Angle, Chain }
+
+pub fn lines_of(frame: Frame) -> List<Text> { frame.picture.rows.map(row => chalk.plain(row)) }
+
+// The columns of a line, which are at least two spaces apart.
+pub fn cells(line: Str) -> List<Text> {
+  line.split_text("  ").list().filter(cell => not cell.is_blank()).map(cell => "{cell.trim()}")
+}
+
+// Every way that a lesson can end if the class always asks for this angle: the islands in any
+// order, and any number of them. Eight angles in a row also cover Flatsay's eight.
+pub fn endings(angle: Angle) -> List<Archipelago> {
+  var seas: List<Archipelago> = [Archipelago.new(18 + angle % 8)], at = 0
+  while at < seas.size {
+    for island in seas[at].whole_islands() {
+      var sea = copy seas[at]
+      sea.throw(island, angle)
+      seas.push(sea)
+    }
+
+    at += 1
+  }
+
+  seas
+}
+
+// What a chain's islets should be called. This doesn't ask `Chain.islet_name`, which it checks.
+pub fn islet_names(chain: Chain) -> List<Text> {
+  if chain.islets.size == 1 { return ["{chain.island.title}"] }
+  chain.island.lots()[..chain.islets.size].map(lot => "{lot.islet}")
+}
