@@ -1,0 +1,115 @@
+// These tests read the map as the class would, by its labels and its own ruler.
+import ./helpers { cells, endings, islet_names, lines_of }
+
+data Mapped { name: Text, symbol: Char, mile: Int, gap_label: Int? }
+
+// The waves and the dotted lines run behind the labels.
+fn without_sea(glyphs: [Char]) -> Text {
+  var text = ""
+  for glyph in glyphs {
+    text.push_char(if glyph is '~' | '.' | '=' { ' ' } else { glyph })
+  }
+
+  text
+}
+
+fn islet_on(lines: [Text], y: Int) -> Mapped? {
+  glyphs = lines[y].char_list()
+  shore = try glyphs.find('▒')
+  if glyphs[shore + 1] == '▒' or glyphs[shore + 2] != '▒' { return none }
+  Mapped {
+    name: cells(without_sea(glyphs[shore + 3..]))[0],
+    symbol: glyphs[shore + 1],
+    mile: shore + 1 - (lines[1].find('+') else panic("no ruler")),
+    gap_label: without_sea(glyphs[..shore]).words().last()?.to_int(),
+  }
+}
+
+fn row_with(lines: [Text], label: Str) -> Int {
+  expect lines.count(line => line.contains(label)) == 1
+  lines.find_where(line => line.contains(label)) else panic("it was just counted")
+}
+
+// A chain's islets, from the row with its title outward from the giants.
+fn chain_titled(lines: [Text], title: Str) -> List<Mapped> {
+  var y = row_with(lines, title), found = List<Mapped>()
+  outward = (y - row_with(lines, "The Two Stacks")).sign()
+  while islet_on(lines, y) is some(islet) {
+    found.push(islet)
+    y += outward
+  }
+
+  found
+}
+
+test "the map labels each islet with its name, its symbol and its gap" {
+  var sea = Archipelago.new(23)
+  sea.throw(:skillet, 10)
+  lines = lines_of(frame(sea))
+  expect chain_titled(lines, "FLATSAY CHAIN, 23°") == [
+    Mapped { name: "Lamp Rock", symbol: '☼', mile: 16, gap_label: 16 },
+    Mapped { name: "The Eleven", symbol: '@', mile: 28, gap_label: 12 },
+    Mapped { name: "Left Pub", symbol: '[', mile: 37, gap_label: 9 },
+    Mapped { name: "Right Pub", symbol: ']', mile: 43, gap_label: 6 },
+    Mapped { name: "Second Post", symbol: '⌂', mile: 47, gap_label: 4 },
+  ]
+  expect chain_titled(lines, "SKILLET CHAIN, 10°") == [
+    Mapped { name: "Long Off", symbol: '"', mile: 10, gap_label: 10 },
+    Mapped { name: "Not Out", symbol: '"', mile: 16, gap_label: 6 },
+    Mapped { name: "The Outfield", symbol: '@', mile: 20, gap_label: 4 },
+  ]
+  expect lines[0].find_bytes("10") == 19 and lines[0].find_bytes("50") == 59
+}
+
+test "however the lesson ends, the map has each throw's angle and islets, and no others" {
+  set_time_limit(120s)
+  for sea in endings(each(1..=89)) {
+    lines = lines_of(frame(sea))
+    for chain in sea.chains {
+      mapped = chain_titled(lines, " {chain.island.title.upper_ascii()} CHAIN, {chain.angle}° ")
+      expect mapped.map(islet => copy islet.name) == islet_names(chain)
+
+      var mile = 0
+      for at, islet in chain.islets {
+        mile += islet.gap
+        expect mapped[at].mile == mile and mapped[at].gap_label == islet.gap
+      }
+    }
+
+    var drawn = 0
+    for y in 0..lines.size {
+      if islet_on(lines, y) is not none { drawn += 1 }
+    }
+
+    expect drawn == sea.chains.sum(chain => chain.islets.size)
+
+    for island in Island.all {
+      is_thrown = sea.chains.any(chain => chain.island == island)
+      expect lines.any(line => line.contains("▒ {island.title} (not yet eroded)")) == not is_thrown
+    }
+
+    expect lines.any(line => line.contains("Knobble"))
+  }
+}
+
+test "the timetable links the halves of the pub, as far apart as they are on the map" {
+  set_time_limit(120s)
+  for sea in endings(each(16..24)) {
+    lines = lines_of(frame(sea))
+    left = islet_on(lines, row_with(lines, "▒ Left Pub")) else panic("no left half")
+    right = islet_on(lines, row_with(lines, "▒ Right Pub")) else panic("no right half")
+    miles = right.mile - left.mile
+    expect row_with(lines, " ferry ") == row_with(lines, "▒ Right Pub")
+
+    table = lines[row_with(lines, "REVISED FERRY TIMETABLE")..].map(line => cells(line))
+    expect table[0][1] == "The Stone's Throw: {miles} miles, {6 * miles} minutes"
+    expect table[1][..2] == ["Left Pub > Right Pub", "Right Pub > Left Pub"]
+
+    // Out on one hour and back on the next. No crossing is long enough to miss its return.
+    expect 6 * miles <= 50
+    for trip, hour in [15, 17, 19, 21] {
+      expect table[2 + trip][0] == "{hour}:00 > {hour}:{6 * miles}"
+      expect table[2 + trip][1] == "{hour + 1}:00 > {hour + 1}:{6 * miles}"
+    }
+  }
+}
