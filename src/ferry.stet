@@ -13,8 +13,11 @@ pub data Sailing { from: Half, departs: Int, arrives: Int }
 pub fn sailings(miles: Size, round_trips: Size) -> List<Sailing> {
   claim result.size == 2 * round_trips
   claim every sailing in result {
-    sailing.arrives - sailing.departs == miles * minutes_per_mile
+    sailing.arrives - sailing.departs == 6 * miles and sailing.departs % 60 == 0
   }
+
+  // The timetable pairs each sailing from the left half with the one back.
+  claim every at in 0..result.size { (result[at].from == :left) == (at % 2 == 0) }
 
   // There's one ferry. It leaves from where it last arrived, and only after it has arrived.
   claim every at in 1..result.size {
