@@ -1,4 +1,7 @@
-fn text_of(frame: Frame) -> Text { frame.picture.rows.map(row => chalk.plain(row)).join("\n") }
+import ./helpers { islet_names, lines_of }
+import ./islands { Island, Resident }
+
+fn text_of(frame: Frame) -> Text { lines_of(frame).join("\n") }
 
 fn stills(sea: Archipelago) -> List<Frame> { latest_throw(sea, 0).filter(frame => frame.is_still) }
 
@@ -63,4 +66,107 @@ test "every sheep on a thrown island is drawn after each bounce" {
     .filter(frame => frame.caption.contains("miles on") or frame.caption.starts_with("Grain"))
     .map(frame => text_of(frame).count("@"))
   expect counts == [13, 13, 13, 13, 13, 13, 13]
+}
+
+// A sea for each throw that can be filmed: every island at every angle, in centuries that vary.
+fn every_throw() -> List<Archipelago> {
+  var seas = List<Archipelago>()
+  for angle in 18..=25 { seas.push(Archipelago.new(angle)) }
+  for island in Island.all[1..] {
+    for angle in 1..=89 {
+      var sea = Archipelago.new(18 + angle % 8)
+      others = sea.whole_islands().filter(other => other != island)
+      for other in others[..angle % 3] { sea.throw(other, 90 - angle) }
+      sea.throw(island, angle)
+      seas.push(sea)
+    }
+  }
+
+  seas
+}
+
+fn latest(sea: Archipelago) -> Chain { sea.chains[sea.chains.size - 1] }
+
+// What the bottom rail should say. It counts here, and doesn't ask `islands.census`.
+fn rail_for(aloft: [Lot]) -> Text {
+  sheep = aloft.sum(lot => lot.sheep)
+  halves = aloft.sum(lot => lot.half_buildings)
+  people = Resident.all.count(resident => aloft.has(resident.home))
+  half = if halves % 2 == 1 { "½" } else { "" }
+  ashore =
+    "Ashore: {38 - sheep} sheep, {(36 - halves) / 2}{half} buildings, {29 - people} residents"
+  if aloft.is_empty() { ashore } else { "{ashore} · Aloft: {sheep}, {halves / 2}{half}, {people}" }
+}
+
+test "in every frame, what's counted and shown in the air is what hasn't landed yet" {
+  set_time_limit(120s)
+  sea = each(every_throw())
+  chain = latest(sea)
+  lots = chain.island.lots()
+  var is_launched = false, landings = List<Text>(), rails_before = List<Text>(), close_up_count = 0
+  for frame in latest_throw(sea, 0) {
+    if frame.caption.starts_with("Grain by grain") { is_launched = true }
+    if frame.caption.contains(" miles on") { landings.push_unique(frame.caption) }
+    if not is_launched {
+      if rails_before.last() != frame.footing { rails_before.push(frame.footing) }
+      continue
+    }
+
+    aloft = if landings.size == chain.islets.size { lots[..0] } else { lots[landings.size..] }
+    expect frame.footing == rail_for(aloft)
+
+    // The ferry has gone, and only a close-up has names on the floor.
+    text = text_of(frame)
+    expect not text.contains("_H_o") and not text.contains("FERRY")
+    if text.contains("( - - )") {
+      named = Resident.all.filter(resident => text.contains(" {resident.title} "))
+      expect named.size == 2 and named.all(resident => aloft.has(resident.home))
+      if frame.is_still { close_up_count += 1 }
+    } else {
+      expect aloft.sum(lot => lot.sheep) <= text.count("@") <= lots.sum(lot => lot.sheep)
+    }
+  }
+
+  // The island is lifted to be weighed, and put back for the ferry.
+  expect rails_before == [rail_for([]), rail_for(lots), rail_for([])]
+  expect landings.size == chain.islets.size and close_up_count == 2
+}
+
+// The numbers on the measure under the water, from west to east.
+fn measured(frame: Frame) -> List<Int> {
+  lines_of(frame)[waterline + 1].split('-').filter_map(part => part.to_int())
+}
+
+test "the film gives each throw's own angle, islets and gaps" {
+  set_time_limit(120s)
+  sea = each(every_throw())
+  chain = latest(sea)
+  frames = latest_throw(sea, 0)
+  title = chain.island.title
+  expect frames.all(frame => frame.heading.contains("Fig. {sea.chains.size}, {title} ·"))
+  expect frames.any(
+    frame => frame.caption.contains("{title} begins to wear away, at {chain.angle}°")
+  )
+
+  for at, name in islet_names(chain) {
+    gap = chain.islets[at].gap
+    what = if chain.islets.size == 1 {
+      ", all of {title}"
+    } else {
+      ": {chain.island.lots()[at].contents}"
+    }
+
+    landed = frames.first_where(frame => frame.caption.starts_with("{gap} miles on{what}"))
+      else panic("the lecturer passed over an islet")
+    expect lines_of(landed)[waterline + 2..].any(line => line.contains(name))
+    expect measured(landed).last() == gap
+    expect landed.caption.contains("with all the rest") == (1 < chain.islets[at].lots.size < 6)
+  }
+
+  gaps = chain.islets.map(islet => islet.gap)
+  survey = frames.first_where(frame => text_of(frame).contains("{title}, eroded at {chain.angle}°"))
+    else panic("no view of the whole chain")
+  expect measured(survey) == gaps
+  listed = gaps.map(gap => "{gap}").join(", ")
+  expect gaps.size == 1 or survey.caption.contains("the gaps shrink: {listed} miles")
 }
