@@ -170,3 +170,37 @@ test "the film gives each throw's own angle, islets and gaps" {
   listed = gaps.map(gap => "{gap}").join(", ")
   expect gaps.size == 1 or survey.caption.contains("the gaps shrink: {listed} miles")
 }
+
+// A pipe gets only the stills, so these look at the frames that only a terminal shows too.
+test "in every throw, one word is said, once a century has passed" {
+  set_time_limit(120s)
+  sea = each(every_throw())
+  var said = List<Text>()
+  for frame in latest_throw(sea, 0) {
+    (_, some(quoted)) = text_of(frame).cut_text("“") else continue
+    expect not quoted.contains("“") and frame.heading.ends_with("Year {100 * sea.chains.size}")
+    said.push_unique(quoted.cut_text("”").0)
+  }
+
+  expect said.size == 1 and said[0].words().count() == 1
+}
+
+fn expect_calm(words: Str) {
+  for sign in ["!", "??", "surpris", "wow", "gasp", "amaz", "astonish", "heavens", "giant"] {
+    expect not words.lower_ascii().contains(sign)
+  }
+}
+
+test "nobody acts surprised in any frame of any throw" {
+  set_time_limit(120s)
+  sea = each(every_throw())
+  for frame in latest_throw(sea, seed: latest(sea).angle) {
+    expect_calm("{frame.caption}\n{text_of(frame)}")
+  }
+}
+
+test "whatever the giants say in a century, it's one calm word" {
+  word = giants.word(each(0..4), each(1..=6))
+  expect word.words().count() == 1
+  expect_calm(word)
+}
