@@ -14,6 +14,8 @@ pub type Archipelago { pub readonly chains: List<Chain> }
   claim every island: Island { @chains.count(chain => chain.island == island) <= 1 }
   // The halves of the pub are on neighboring islets, from the first throw to the end.
   claim @chains.size >= 1 and parts_the_pub(@chains[0])
+  // The first throw is always Flatsay, at one of the giants' own angles.
+  claim @chains[0].island == :flatsay and 18 <= @chains[0].angle <= 25
 
 spec fn parts_the_pub(chain: Chain) -> Bool {
   chain.islets.size > right_pub_at

@@ -1,6 +1,7 @@
 // The course of the lesson: what's thrown next, and what's said to the class in between.
 import random
 import ./archipelago { Archipelago, OpeningAngle }
+import ./islands { Island }
 import ./requests { Request, Suggestion }
 import ./skipping { Angle }
 
@@ -9,12 +10,20 @@ pub type Lesson { pub readonly sea: Archipelago, rng: random.Rng }
 pub type Outcome = thrown | finished | remark(Text)
 
 pub fn Lesson.new(seed: Int) -> Lesson {
+  claim result.sea.chains.size == 1
+
   var rng = random.new(seed)
   angle: OpeningAngle = rng.between(18, 25)
   Lesson { sea: Archipelago.new(angle), rng }
 }
 
-pub fn Lesson.is_over(self) -> Bool { @sea.whole_islands().is_empty() }
+pub fn Lesson.is_over(self) -> Bool {
+  claim result == every island: Island {
+    any chain in @sea.chains { chain.island == island }
+  }
+
+  @sea.whole_islands().is_empty()
+}
 
 pub fn Lesson.prompt(self) -> List<Text> {
   names = @sea.whole_islands().map(island => island.title)
@@ -51,6 +60,9 @@ pub fn Lesson.answer(edit self, request: Request) -> Outcome {
     @sea.chains == (old @sea).chains
   }
 
+  // Only asking for the map ends the lesson early.
+  claim (result is :finished) == (request is :finish)
+
   match request {
     :throw(suggestion) => @follow(suggestion)
     :finish => :finished
@@ -73,13 +85,31 @@ spec fn adds_throw(before: Archipelago, after: Archipelago, suggestion: Suggesti
   after.chains.size == count + 1
     and after.chains[..count] == before.chains
     and (suggestion.island is none or suggestion.island == after.chains[count].island)
-    and (suggestion.angle is none or suggestion.angle == after.chains[count].angle)
+    and match suggestion.angle {
+      some(angle) => after.chains[count].angle == angle
+      none => 12 <= after.chains[count].angle <= 34
+    }
 }
 
 test "left to itself, the lesson throws each island once" (seed: Int) {
   var lesson = Lesson.new(seed)
   for _ in 0..3 { expect lesson.answer(:throw(Suggestion {})) == :thrown }
   expect lesson.is_over()
+}
+
+test "left to themselves, the giants use all of their angles, and start on any island" {
+  var openings = List<Int>(), angles = List<Int>(), firsts = Set<Island>()
+  for seed in 0..300 {
+    var lesson = Lesson.new(seed)
+    expect lesson.answer(:throw(Suggestion {})) == :thrown
+    openings.push_unique(lesson.sea.chains[0].angle)
+    angles.push_unique(lesson.sea.chains[1].angle)
+    firsts.add(lesson.sea.chains[1].island)
+  }
+
+  expect (openings.min(), openings.max(), openings.size) == (18, 25, 8)
+  expect (angles.min(), angles.max(), angles.size) == (12, 34, 23)
+  expect firsts.size == 3
 }
 
 test "an island can't be thrown twice" {
