@@ -27,19 +27,22 @@ fn words_of(line: Str) -> List<Text> {
     if not fillers.has(bare) { words.push(bare) }
   }
 
+  // A stop can be left standing alone, as in "20°.". It only counts if it's all that was said.
+  if words.any(word => not word.is_empty()) { words.retain(word => not word.is_empty()) }
   words
 }
 
 // The first letters of a name will do.
+fn stands_for(word: Str, name: Str) -> Bool { not word.is_empty() and name.starts_with(word) }
+
 fn island_named(word: Str) -> Island? {
-  if word.is_empty() { return none }
-  Island.all.first_where(island => island.name.starts_with(word))
+  Island.all.first_where(island => stands_for(word, island.name))
 }
 
 pub fn parse(line: Str) -> Request {
   words = words_of(line)
   if words.has("giant") or words.has("giants") { return :giants }
-  if words.has("knobble") { return :knobble }
+  if words.any(word => stands_for(word, "knobble")) { return :knobble }
   if words is [word] {
     if word is "map" | "end" | "quit" | "q" | "exit" { return :finish }
     if word is "help" | "" { return :help }

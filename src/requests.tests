@@ -23,3 +23,34 @@ test "a line that's only partly understood is refused" {
 }
 
 test "any line gets an answer" (line: Text) { _ = parse(line) }
+
+test "each word for the end means the map" {
+  word = each("map", "end", "quit", "q", "exit")
+  expect parse(word) == :finish and parse(" {word.upper_ascii()}, please.") == :finish
+  expect parse("{word} 20") == :unclear
+}
+
+test "any first letters of an island's name will do, in either case" {
+  island = each(Island.all)
+  for size in 1..=island.title.size {
+    letters = island.title[..size]
+    expected: Request = :throw(Suggestion { island })
+    expect parse(letters) == expected and parse(letters.upper_ascii()) == expected
+  }
+
+  expect parse(island.title[1..]) == :unclear and parse("{island.title}s") == :unclear
+}
+
+test "Knobble is known by its first letters too" { expect parse(each("k", "Knob 20")) == :knobble }
+
+test "every angle is read, with or without a degree sign and a stop" {
+  ending = each("", "°", " degrees") + each("", ".", "?", "!")
+  for angle in 1..=89 {
+    expect parse("Doily at {angle}{ending}") == :throw(Suggestion { island: :doily, angle })
+  }
+}
+
+test "stops by themselves throw nothing" {
+  expect parse(each(".", "?", "!", "go on ?")) == :help
+  expect parse(each("? ?", "...")) == :unclear
+}
