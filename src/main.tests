@@ -156,3 +156,88 @@ test "a terminal gets the animation, unless it's too small or stills were asked 
     expect lesson.wait_for_exit(1m) == 0
   })
 }
+
+test "each word for the end closes on the register and the map" with scenarios {
+  printed = transcript("{each("map", "end", "quit", "q", "exit")}\ndoily 20\n")
+  expect throws(printed).size == 1
+  expect printed.count("THE REGISTER") == 1 and printed.count("REVISED FERRY TIMETABLE") == 1
+}
+
+test "there's no prompt after the fourth throw" with scenarios {
+  expect transcript("\n\n\n\n").count("Any suggestions?") == 3
+}
+
+test "what was typed is never printed back" with scenarios {
+  printed =
+    transcript("xyzzy\ndoily xyzzy\n9xyzzy\nknobble xyzzy\ngiants xyzzy\n{escape}[2J\nmap\n")
+  expect not printed.contains("xyzzy") and not printed.contains(escape)
+  expect printed.count("Any suggestions?") == 7 and throws(printed).size == 1
+}
+
+test "a wrong option exits with 2, before the lesson begins" with scenarios {
+  arguments = each("--giants", "--seed=x", "--pauses=-1", "doily")
+  scenarios.run(main, autostart: false, () => {
+    run = run_command(arguments)
+    expect run.exit_code == 2 and run.stdout == "" and run.stderr.starts_with("islands: ")
+  })
+}
+
+// Runs a lesson of one throw, and returns what it printed and how long it took.
+fn one_throw(arguments: Str, has_terminal: Bool = true) -> (Text, Duration) {
+  start = Clock.monotonic()
+  lesson = start_command("{arguments} --seed=1", piped_input: "map\n", has_terminal: has_terminal)
+  expect lesson.wait_for_exit(1h) == 0
+  (lesson.stdout(), Clock.monotonic() - start)
+}
+
+test "NO_COLOR takes away a terminal's colors but not its animation" with scenarios {
+  set_time_limit(120s)
+  (arguments, is_colored) = each(("", true), ("NO_COLOR=1", false), ("NO_COLOR=1 --color", true))
+  scenarios.run(main, autostart: false, () => {
+    (shown, _) = one_throw(arguments)
+    expect shown.contains("{escape}[22F")
+    expect shown.replace("{escape}[22F", "").contains(escape) == is_colored
+  })
+}
+
+test "--pauses scales every pause, and a pipe has none" with scenarios {
+  set_time_limit(120s)
+  mode = each("", "--stills")
+  scenarios.run(main, autostart: false, () => {
+    // Starting and exiting take a moment on the simulated machine.
+    (shown, overhead) = one_throw("{mode} --pauses 0")
+    expect overhead < 10ms and one_throw(mode, has_terminal: false).1 == overhead
+
+    usual = one_throw(mode).1 - overhead
+    expect usual > 1m and one_throw("{mode} --pauses 200").1 - overhead == usual * 2
+
+    // Half of a frame's pause may be rounded up to a whole millisecond.
+    (hurried, time) = one_throw("{mode} --pauses 50")
+    expect hurried == shown
+    expect usual <= (time - overhead) * 2 <= usual + 1ms * shown.count("╔")
+  })
+}
+
+test "the prompt waits for as long as it takes" with scenarios {
+  set_time_limit(120s)
+  scenarios.run(main, autostart: false, () => {
+    lesson = start_command("--stills", has_terminal: true)
+    expect lesson.wait_for_exit(24h) is none
+    expect throws(lesson.terminal_output()).size == 1
+
+    lesson.type_text("doily 33\nmap\n")
+    expect lesson.wait_for_exit(1h) == 0
+    expect throws(lesson.terminal_output())[1..] == ["Doily 33"]
+  })
+}
+
+// The rails have dots of their own.
+fn has_smears(printed: Str) -> Bool {
+  printed.lines().any(line => line.starts_with("║") and line.contains("·"))
+}
+
+test "the film leaves smears, and the closing pages are clean" with scenarios {
+  (film_part, some(closing)) =
+    transcript("map\n").cut_text("THE REGISTER") else panic("no register")
+  expect has_smears(film_part) and not has_smears(closing)
+}

@@ -57,6 +57,13 @@ for angle in range(1, 90):
 # A very long line is only another thing that isn't on the syllabus.
 assert "syllabus" in lesson("erosion " * 1_000_000 + "\nmap\n", seed=1)
 
+# Input that can't be read, here a folder, ends the lesson with 1 and without a map.
+folder = os.open(".", os.O_RDONLY)
+run = subprocess.run([PROGRAM], stdin=folder, capture_output=True, timeout=60)
+os.close(folder)
+assert run.returncode == 1 and b"standard input" in run.stderr, run.stderr
+assert b"AS WE FIND THEM" not in run.stdout
+
 # On a real terminal, frames are drawn over one another, and the colors are put back at the end.
 ours, theirs = pty.openpty()
 termios.tcsetwinsize(theirs, (24, 80))
