@@ -150,9 +150,8 @@ fn Film.hop_y(self, hop: Size, x: Int) -> Int {
 // All that's in the air during a hop.
 fn Film.aboard(self, hop: Size) -> List<Lot> { @chain.islets[hop..].flat_map(islet => islet.lots) }
 
-// The sea once `landed` islets have been left behind, with the path that's been flown as far as x.
-fn Film.wake(self, landed: Size, x: Int) -> Stage {
-  var view = @stage()
+// Draws the `landed` islets that have been left behind, and the path that's been flown as far as x.
+fn Film.draw_wake(self, edit view: Stage, landed: Size, x: Int) {
   for hop in 0..min(landed + 1, @chain.islets.size) {
     for past in @hop_x(hop)..min(x, @hop_x(hop + 1)) by 2 {
       view.stand(past + 2, @hop_y(hop, past), ".", :blue)
@@ -166,11 +165,9 @@ fn Film.wake(self, landed: Size, x: Int) -> Stage {
     view.measure(@hop_x(at) + 2, left + 2, islet.gap)
     view.label(left + 3, waterline + 2 + at % 2, @chain.islet_name(at), :green)
   }
-
-  view
 }
 
-// Spray on each side of what has just hit the water.
+// Spray on each side of what has just hit the water. Draw it before the land, or it hides sheep.
 fn splash(edit view: Stage, left: Int, right: Int, size: Int) {
   view.stand(left - 2 - size, afloat - size / 2, "' .\n\\ '", :blue)
   view.stand(right + size, afloat - size / 2, ". '\n' /", :blue)
@@ -193,8 +190,9 @@ fn Film.fly(edit self, hop: Size) {
     // The bow that flies on starts from beside the stern that has stayed.
     stern = if hop == 0 { x } else { x + lot_width * (to - x) / (to - from) }
     @camera = max(@camera, stern + lots.size * lot_width + 3 - chalk.width)
-    var view = @wake(hop, x)
+    var view = @stage()
     if hop > 0 and x - from < 6 { splash(edit view, from, from + lot_width, (x - from) / 2) }
+    @draw_wake(edit view, hop, x)
     view.land(stern, @hop_y(hop, x), @chain.island, lots, is_tilted: true)
 
     if x == from + 2 * (@chain.islets[hop].gap / 2) {
@@ -215,12 +213,15 @@ fn Film.settle(edit self) {
   @set_aloft([])
   for size in 0..5 {
     @camera = max(@camera, bow + 4 + size - chalk.width)
-    var view = @wake(landed, stern)
+    var view = @stage()
     splash(edit view, stern, bow, size)
+    @draw_wake(edit view, landed, stern)
     @reel.add(view.picture, beats: 2)
   }
 
-  @reel.add_still(@wake(landed, stern).picture)
+  var calm = @stage()
+  @draw_wake(edit calm, landed, stern)
+  @reel.add_still(calm.picture)
 }
 
 // The whole chain at one column to the mile, as it will be on the map.

@@ -132,6 +132,22 @@ test "in every frame, what's counted and shown in the air is what hasn't landed 
   expect landings.size == chain.islets.size and close_up_count == 2
 }
 
+// The camera only moves east, so sheep can leave the board but never come back.
+test "no sheep is hidden during a throw, even for a frame" {
+  set_time_limit(120s)
+  sea = each(every_throw())
+  frames = latest_throw(sea, 0)
+  launch = frames.find_where(frame => frame.caption.starts_with("Grain")) else panic("no launch")
+  var in_view = latest(sea).island.lots().sum(lot => lot.sheep)
+  for frame in frames[launch..] {
+    text = text_of(frame)
+    if text.contains("eroded at") { break }
+    if text.contains("( - - )") { continue }
+    expect text.count("@") <= in_view
+    in_view = text.count("@")
+  }
+}
+
 // The numbers on the measure under the water, from west to east.
 fn measured(frame: Frame) -> List<Int> {
   lines_of(frame)[waterline + 1].split('-').filter_map(part => part.to_int())
@@ -160,6 +176,7 @@ test "the film gives each throw's own angle, islets and gaps" {
       else panic("the lecturer passed over an islet")
     expect lines_of(landed)[waterline + 2..].any(line => line.contains(name))
     expect measured(landed).last() == gap
+    expect text_of(landed).count("@") >= chain.island.lots()[at..].sum(lot => lot.sheep)
     expect landed.caption.contains("with all the rest") == (1 < chain.islets[at].lots.size < 6)
   }
 
@@ -169,6 +186,18 @@ test "the film gives each throw's own angle, islets and gaps" {
   expect measured(survey) == gaps
   listed = gaps.map(gap => "{gap}").join(", ")
   expect gaps.size == 1 or survey.caption.contains("the gaps shrink: {listed} miles")
+}
+
+// The row of the highest part of the floor, in a throw's first close-up.
+fn floor_top(angle: skipping.Angle) -> Int {
+  var sea = Archipelago.new(20)
+  sea.throw(:doily, angle)
+  tea = stills(sea).first_where(frame => text_of(frame).contains("( - - )")) else panic("no tea")
+  lines_of(tea).find_where(line => line.contains("▒")) else panic("no floor")
+}
+
+test "the close-ups are at the slant of their own throw" {
+  expect floor_top(60) < floor_top(30) < floor_top(5)
 }
 
 // A pipe gets only the stills, so these look at the frames that only a terminal shows too.

@@ -163,6 +163,13 @@ test "each word for the end closes on the register and the map" with scenarios {
   expect printed.count("THE REGISTER") == 1 and printed.count("REVISED FERRY TIMETABLE") == 1
 }
 
+test "the closing pages are dated a century for each throw" with scenarios {
+  count = each(1..=4)
+  printed = transcript("{"\n".repeat(count - 1)}map\n")
+  expect printed.contains("THE REGISTER · Year {count}00 ")
+  expect printed.contains("TODAY · Year {count}00 ")
+}
+
 test "there's no prompt after the fourth throw" with scenarios {
   expect transcript("\n\n\n\n").count("Any suggestions?") == 3
 }
