@@ -110,6 +110,8 @@ pub fn Archipelago.places(self) -> List<Place> {
   var places = List<Place>()
   for island in Island.all { places.append(@places_from(island)) }
   places.push(Place { name: islands.knobble.islet, lots: [islands.knobble] })
+
+  // The places list the lots in the table's own order, and the table has each lot once.
   prove lots_at(places) == Lot.all
   prove every lot: Lot { Lot.all.count(found => found == lot) == 1 }
   places
