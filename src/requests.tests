@@ -54,3 +54,7 @@ test "stops by themselves throw nothing" {
   expect parse(each(".", "?", "!", "go on ?")) == :help
   expect parse(each("? ?", "...")) == :unclear
 }
+
+test "a stray comma or an unfinished line throws nothing" {
+  expect parse(each(",", "°", "the", "at", "and the")) == :unclear
+}
