@@ -58,3 +58,25 @@ test "stops by themselves throw nothing" {
 test "a stray comma or an unfinished line throws nothing" {
   expect parse(each(",", "°", "the", "at", "and the")) == :unclear
 }
+
+const asking_words: List<Text> = [
+  "bannock", "30", "throw", "skip", "erode", "try", "continue", "next", "go",
+]
+
+const idle_words: List<Text> = [
+  "", ",", "°", "the", "at", "and", "on", "please", "degrees", "degree", "deg",
+]
+
+test "a line throws just when it's blank, or has an island, an angle or a word for going on" {
+  vocabulary = asking_words + idle_words
+  for first in vocabulary {
+    for second in vocabulary {
+      for third in idle_words {
+        line = "{first} {second} {third}"
+        is_asked = line.is_blank() or asking_words.has(first) or asking_words.has(second)
+        is_doubled = first == second and first is "bannock" | "30"
+        expect (parse(line) is :throw(_)) == (is_asked and not is_doubled)
+      }
+    }
+  }
+}
