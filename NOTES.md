@@ -28,8 +28,9 @@
 - The prompt waits for as long as it takes. After the fourth throw there's none, and the map follows.
 - The first letters of an island's name will do, in either case. A line that's only partly
   understood is refused whole, and what was typed is never printed back.
-- Commas, degree signs, a stop after a word, and words such as "throw" and "please" are ignored. A
-  `.`, `?` or `!` with nothing else means `help`.
+- In a suggestion, commas, degree signs, a stop after a word, and words such as "throw" and "please"
+  are ignored. By themselves, "throw", "skip", "erode", "try", "continue", "next" and "go" count as
+  Enter, a `.`, `?` or `!` means `help`, and the rest are refused.
 - `end`, `quit`, `q` and `exit` mean `map`, so every lesson that isn't interrupted closes on the map.
   Islands that weren't thrown are on it as "not yet eroded".
 - The map's miles are measured eastward, a column to a mile. Each islet has its own row so that its

@@ -14,18 +14,18 @@ pub type Request =
   | bad_angle
   | unclear
 
-const fillers: List<Text> = [
-  "throw", "skip", "erode", "try", "the", "at", "and", "please", "degrees", "degree", "deg",
-  "continue", "next", "go", "on",
-]
+// Either kind of word is passed over in a suggestion, but only a go-ahead means anything by itself.
+const go_aheads: List<Text> = ["throw", "skip", "erode", "try", "continue", "next", "go"]
+const fillers: List<Text> = ["the", "at", "and", "on", "please", "degrees", "degree", "deg"]
 
+// A line's words, in lower case and without their punctuation.
 fn words_of(line: Str) -> List<Text> {
   spaced = line.lower_ascii().replace(",", " ").replace("°", " ")
-  var words = List<Text>()
-  for word in spaced.words() {
-    bare = word.trim_suffix(".").trim_suffix("?").trim_suffix("!")
-    if not fillers.has(bare) { words.push(bare) }
-  }
+  spaced.words().map(word => copy word.trim_suffix(".").trim_suffix("?").trim_suffix("!"))
+}
+
+fn key_words(said: [Text]) -> List<Text> {
+  var words = said.filter(word => not go_aheads.has(word) and not fillers.has(word))
 
   // A stop can be left standing alone, as in "20°.". It only counts if it's all that was said.
   if words.any(word => not word.is_empty()) { words.retain(word => not word.is_empty()) }
@@ -40,7 +40,14 @@ fn island_named(word: Str) -> Island? {
 }
 
 pub fn parse(line: Str) -> Request {
-  words = words_of(line)
+  said = words_of(line)
+  words = key_words(said)
+
+  // A throw can't be taken back, so a stray comma mustn't pass for Enter.
+  if words.is_empty() and not line.is_blank() and not said.any(word => go_aheads.has(word)) {
+    return :unclear
+  }
+
   if words.has("giant") or words.has("giants") { return :giants }
   if words.any(word => stands_for(word, "knobble")) { return :knobble }
   if words is [word] {
