@@ -113,3 +113,8 @@ test "the timetable links the halves of the pub, as far apart as they are on the
     }
   }
 }
+
+test "a gap of 4 miles isn't labeled as .4" {
+  lines = lines_of(frame(Archipelago.new(23)))
+  expect lines[row_with(lines, "Second Post")].contains(" 4 ▒⌂▒ Second Post")
+}
