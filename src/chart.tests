@@ -13,6 +13,7 @@ fn without_sea(glyphs: [Char]) -> Text {
   text
 }
 
+// A gap's label is read with whatever touches it, as the class would read it.
 fn islet_on(lines: [Text], y: Int) -> Mapped? {
   glyphs = lines[y].char_list()
   shore = try glyphs.find('▒')
@@ -21,7 +22,7 @@ fn islet_on(lines: [Text], y: Int) -> Mapped? {
     name: cells(without_sea(glyphs[shore + 3..]))[0],
     symbol: glyphs[shore + 1],
     mile: shore + 1 - (lines[1].find('+') else panic("no ruler")),
-    gap_label: without_sea(glyphs[..shore]).words().last()?.to_int(),
+    gap_label: lines[y].cut_text("▒").0.words().last()?.to_int(),
   }
 }
 
