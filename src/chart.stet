@@ -71,7 +71,8 @@ fn draw_chain(edit picture: Picture, chain: Chain, first_y: Int, south: Int) {
       picture.write(x - islet.gap, y, ".".repeat(islet.gap), :blue)
     }
 
-    gap = "{islet.gap} "
+    // The first space keeps the dotted line from passing for a decimal point.
+    gap = " {islet.gap} "
     picture.write(x - 1 - gap.size, y, gap, :yellow)
     sketches.draw_far_islet(edit picture, x, y, islet.first_lot())
     picture.write(x + 2, y, " {chain.islet_name(at)} ", if is_pub { :pink } else { :white })

@@ -94,7 +94,7 @@ test "the map has the islets that were watched, at the same miles" (angles: [Ang
 
 test "a lesson that's ended at once still links the halves of the pub" with scenarios {
   closing = transcript("map\n", seed: 3).split_text("AS WE FIND THEM").last() else panic("no map")
-  expect closing.contains("9 ▒[▒ Left Pub") and closing.contains("=6 ▒]▒ Right Pub")
+  expect closing.contains("9 ▒[▒ Left Pub") and closing.contains("= 6 ▒]▒ Right Pub")
   expect closing.contains("6 miles, 36 minutes") and closing.contains("15:00 > 15:36")
   expect closing.count("(not yet eroded)") == 3
 }
