@@ -248,3 +248,16 @@ test "the film leaves smears, and the closing pages are clean" with scenarios {
     transcript("map\n").cut_text("THE REGISTER") else panic("no register")
   expect has_smears(film_part) and not has_smears(closing)
 }
+
+test "with --stills, the first close-up stays up until its caption can be read" with scenarios {
+  scenarios.run(main, autostart: false, () => {
+    lesson = start_command("--stills", has_terminal: true)
+    while not lesson.terminal_output().contains("More tea") {
+      expect lesson.wait_for_exit(100ms) is none
+    }
+
+    shown = lesson.terminal_output()
+    expect lesson.wait_for_exit(5s) is none
+    expect lesson.terminal_output().count("╔") == shown.count("╔")
+  })
+}
