@@ -261,3 +261,25 @@ test "with --stills, the first close-up stays up until its caption can be read" 
     expect lesson.terminal_output().count("╔") == shown.count("╔")
   })
 }
+
+// The caption of the last board that was printed, without color.
+fn last_caption(printed: Str) -> Text {
+  lines = printed.lines()
+  lines[lines.size - 4..lines.size - 1]
+    .map(line => line.trim_prefix("║").trim_suffix("║")[9..].trim())
+    .join(" ")
+}
+
+test "without animation, every caption gets 45 ms a character" with scenarios {
+  set_time_limit(120s)
+  scenarios.run(main, autostart: false, () => {
+    lesson = start_command("NO_COLOR=1 --stills --seed=1", piped_input: "45\n", has_terminal: true)
+    var shown_for = Map<Text, Duration>()
+    while lesson.wait_for_exit(250ms) is none and not lesson.stdout().contains("THE REGISTER") {
+      shown_for.get_or_insert(last_caption(lesson.stdout()), 0s) += 250ms
+    }
+
+    expect shown_for.size > 40
+    for caption, time in shown_for { expect time >= 45ms * caption.char_count() }
+  })
+}
