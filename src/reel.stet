@@ -14,7 +14,7 @@ pub type Reel {
 
 pub fn Reel.new() -> Reel { Reel {} }
 
-fn reading_time(words: Str) -> Duration { 45ms * words.char_count() }
+pub fn reading_time(words: Str) -> Duration { 45ms * words.char_count() }
 
 pub fn Reel.say(edit self, caption: Str) {
   @caption = caption

@@ -5,8 +5,10 @@ import tasks
 import terminal
 import ./board { Board, Frame }
 import ./chalk
+import ./reel { reading_time }
 
 const line_time = 150ms  // For a page that's too tall to appear all at once.
+const looking_time = 4s  // For a still, whose picture and caption both arrive unseen.
 
 pub data Preferences { stills: Bool, color: Bool, pause_percent: Size }
 
@@ -40,7 +42,7 @@ pub fn Screen.play(edit self, frames: [Frame]) {
     if is_animated or frame.is_still {
       rewind = if is_animated and is_overwriting { "\u{1b}[{rows.size}F" } else { "" }
       Console.print(rewind + rows.map(row => chalk.paint(row, @palette)).join("\n"))
-      @pause(if is_animated { frame.hold } else { frame.hold + 3s })
+      @pause(if is_animated { frame.hold } else { reading_time(frame.caption) + looking_time })
     }
 
     is_overwriting = is_animated
