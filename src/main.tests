@@ -283,3 +283,13 @@ test "without animation, every caption gets 45 ms a character" with scenarios {
     for caption, time in shown_for { expect time >= 45ms * caption.char_count() }
   })
 }
+
+test "Enter that's pressed during a throw doesn't answer the next prompt" with scenarios {
+  scenarios.run(main, autostart: false, () => {
+    lesson = start_command("--stills", has_terminal: true)
+    expect lesson.wait_for_exit(2s) is none
+    lesson.type_text("\n\n\n")
+    expect lesson.wait_for_exit(1h) is none
+    expect throws(lesson.terminal_output()).size == 1
+  })
+}
