@@ -293,3 +293,47 @@ test "Enter that's pressed during a throw doesn't answer the next prompt" with s
     expect throws(lesson.terminal_output()).size == 1
   })
 }
+
+test "whenever it's typed during a throw, only a line with something on it is an answer"
+    with scenarios {
+  set_time_limit(120s)
+  mode = each("", "--stills")
+  (typed, thrown) = each(
+    ("\n", ""),
+    (" \n\n\n\n", ""),
+    ("\ndoily 33\n\n", "Doily 33"),
+    ("bannock 70\n\nskillet 5\n", "Bannock 70, Skillet 5"),
+  )
+
+  // The lines are spread over the first throw, or all come during its last picture.
+  is_late = each(false, true)
+  scenarios.run(main, autostart: false, () => {
+    lesson = start_command("NO_COLOR=1 {mode} --pauses 10", has_terminal: true)
+    while is_late and lesson.stdout().count("“") < (if mode == "" { 2 } else { 1 }) {
+      expect lesson.wait_for_exit(100ms) is none
+    }
+
+    for line in typed.lines() {
+      if not is_late { expect lesson.wait_for_exit(1s) is none }
+      expect not lesson.stdout().contains("Any suggestions?")
+      lesson.type_text("{line}\n")
+    }
+
+    expect lesson.wait_for_exit(1h) is none
+    expect throws(lesson.stdout())[1..].join(", ") == thrown
+  })
+}
+
+test "on a terminal, each Enter that's typed at a prompt lets the lesson continue" with scenarios {
+  set_time_limit(120s)
+  scenarios.run(main, autostart: false, () => {
+    lesson = start_command("--stills", has_terminal: true)
+    expect lesson.wait_for_exit(1h) is none
+    lesson.type_text("\n\n")
+    expect lesson.wait_for_exit(1h) is none
+    expect throws(lesson.stdout()).size == 3
+
+    lesson.close_input()
+    expect lesson.wait_for_exit(1h) == 0
+  })
+}
