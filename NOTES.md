@@ -26,6 +26,8 @@
 - Left to themselves, the giants throw Flatsay at 18° to 25°, and the others at 12° to 34°.
 - Knobble is too pointed to throw, and an islet can't be thrown again.
 - The prompt waits for as long as it takes. After the fourth throw there's none, and the map follows.
+- On a terminal, a bare Enter during a throw is ignored. Any other line that's typed then answers the
+  next prompt.
 - The first letters of an island's name will do, in either case. A line that's only partly
   understood is refused whole, and what was typed is never printed back.
 - In a suggestion, commas, degree signs, a stop after a word, and words such as "throw" and "please"

@@ -3,6 +3,7 @@ import cli
 import io
 import ./chart
 import ./film
+import ./keyboard { Keyboard }
 import ./lesson { Lesson }
 import ./register
 import ./requests
@@ -19,13 +20,13 @@ data Options {
 Options is cli.Cli { seed as "--seed N", pauses as "--pauses PERCENT" }
 
 // Asks until something has been thrown, and returns false if it's time for the map instead.
-fn ask(edit lesson: Lesson, edit input: io.Reader, output: Screen) -> Bool {
+fn ask(edit lesson: Lesson, edit keyboard: Keyboard, output: Screen) -> Bool {
   while not lesson.is_over() {
     for line in lesson.prompt() { output.say(line) }
 
     // Once the input has ended, nobody has anything to suggest, and the lesson continues.
-    typed = input.read_line() else []
-    match lesson.answer(requests.parse(typed.utf8_lossy())) {
+    typed = keyboard.next_line() else ""
+    match lesson.answer(requests.parse(typed)) {
       :thrown => return true
       :finished => return false
       :remark(remark) => output.say(remark)
@@ -36,10 +37,10 @@ fn ask(edit lesson: Lesson, edit input: io.Reader, output: Screen) -> Bool {
 }
 
 fn teach(seed: Int, preferences: Preferences) {
-  var lesson = Lesson.new(seed), output = Screen.new(preferences, seed), input = io.stdin()
+  var lesson = Lesson.new(seed), output = Screen.new(preferences, seed), keyboard = Keyboard.new()
   loop {
-    output.play(film.latest_throw(lesson.sea, seed))
-    if not ask(edit lesson, edit input, output) { break }
+    output.play(film.latest_throw(lesson.sea, seed), edit keyboard)
+    if not ask(edit lesson, edit keyboard, output) { break }
   }
 
   output.write_up(register.frame(lesson.sea))

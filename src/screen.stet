@@ -5,6 +5,7 @@ import tasks
 import terminal
 import ./board { Board, Frame }
 import ./chalk
+import ./keyboard { Keyboard }
 import ./reel { reading_time }
 
 const line_time = 150ms  // For a page that's too tall to appear all at once.
@@ -24,8 +25,10 @@ pub fn Screen.new(preferences: Preferences, seed: Int) -> Screen {
   }
 }
 
+fn Screen.paced(self, time: Duration) -> Duration { time * @pause_percent / 100 }
+
 fn Screen.pause(self, time: Duration) {
-  if @pause_percent > 0 { _ = tasks.sleep(time * @pause_percent / 100) }
+  if @pause_percent > 0 { _ = tasks.sleep(@paced(time)) }
 }
 
 // The cursor can only go back over a frame that hasn't wrapped or scrolled off the top.
@@ -33,16 +36,23 @@ fn has_room_for(rows: [chalk.Row]) -> Bool {
   Terminal.size(:output) is :ok(columns, lines) and columns >= rows[0].size and lines > rows.size
 }
 
+// Goes back to the top of the last frame, and wipes any lines that have been typed below it.
+fn rewind(height: Size, typed_lines: Size) -> Text {
+  "\u{1b}[{height + typed_lines}F{if typed_lines > 0 { "\u{1b}[J" } else { "" }}"
+}
+
 // Plays a film whose frames are all one size. The last of them stays on the screen.
-pub fn Screen.play(edit self, frames: [Frame]) {
-  var is_overwriting = false
+pub fn Screen.play(edit self, frames: [Frame], edit keyboard: Keyboard) {
+  keyboard.catch_up()
+  var is_overwriting = false, typed_lines: Size = 0
   for frame in frames {
     rows = Frame { ..frame, picture: @slate.redraw(frame.picture) }.rows()
     is_animated = @may_animate and has_room_for(rows)
     if is_animated or frame.is_still {
-      rewind = if is_animated and is_overwriting { "\u{1b}[{rows.size}F" } else { "" }
-      Console.print(rewind + rows.map(row => chalk.paint(row, @palette)).join("\n"))
-      @pause(if is_animated { frame.hold } else { reading_time(frame.caption) + looking_time })
+      start = if is_animated and is_overwriting { rewind(rows.size, typed_lines) } else { "" }
+      Console.print(start + rows.map(row => chalk.paint(row, @palette)).join("\n"))
+      hold = if is_animated { frame.hold } else { reading_time(frame.caption) + looking_time }
+      typed_lines = keyboard.listen(@paced(hold))
     }
 
     is_overwriting = is_animated

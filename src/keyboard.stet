@@ -1,0 +1,47 @@
+// The lines that the class types, at the prompt or ahead of it.
+import io
+import tasks
+
+// `is_echoed` says that typing shows on the terminal that has the board.
+pub type Keyboard { input: io.Reader, is_echoed: Bool, typed_ahead: Deque<Text> }
+
+pub fn Keyboard.new() -> Keyboard {
+  Keyboard {
+    input: io.stdin(),
+    is_echoed: Terminal.is_terminal(:input) and Terminal.is_terminal(:output),
+    typed_ahead: Deque(),
+  }
+}
+
+// Waits for a line, and returns none once the input has ended.
+pub fn Keyboard.next_line(edit self) -> Text? {
+  @typed_ahead.pop_front() else @input.read_line().map(line => line.utf8_lossy())
+}
+
+// Waits for this long, and returns the lines that have been echoed by then and not yet read.
+fn Keyboard.echoed_lines(edit self, time: Duration) -> List<Text> {
+  var lines = List<Text>()
+  tasks.limit_waits(time, () => {
+    while @is_echoed and @input.read_line() is some(line) { lines.push(line.utf8_lossy()) }
+    _ = tasks.sleep(time)
+  }) catch io.Error { reason: :busy | :canceled, .. } {}
+
+  lines
+}
+
+// Keeps all that was typed before a throw began, for the prompts after it.
+pub fn Keyboard.catch_up(edit self) {
+  if not @is_echoed { return }
+  for line in @echoed_lines(20ms) { @typed_ahead.push_back(line) }
+}
+
+// Waits through a pause in a throw, and returns how many lines were typed. They're kept too, except
+// that a bare Enter is only impatience, and mustn't cost the class its next turn.
+pub fn Keyboard.listen(edit self, time: Duration) -> Size {
+  lines = @echoed_lines(time)
+  for line in lines {
+    if not line.is_blank() { @typed_ahead.push_back(line) }
+  }
+
+  lines.size
+}
