@@ -21,6 +21,9 @@ Options is cli.Cli { seed as "--seed N", pauses as "--pauses PERCENT" }
 
 // Asks until something has been thrown, and returns false if it's time for the map instead.
 fn ask(edit lesson: Lesson, edit keyboard: Keyboard, output: Screen) -> Bool {
+  claim if succeeds and not result { lesson.is_over() or last Lesson.answer returned :finished }
+  claim if succeeds and result { last Lesson.answer returned :thrown }
+
   while not lesson.is_over() {
     for line in lesson.prompt() { output.say(line) }
 
@@ -37,6 +40,9 @@ fn ask(edit lesson: Lesson, edit keyboard: Keyboard, output: Screen) -> Bool {
 }
 
 fn teach(seed: Int, preferences: Preferences) {
+  // The closing pages don't come while the class still has a turn.
+  claim before Screen.write_up(_, _) { last ask returned false }
+
   var lesson = Lesson.new(seed), output = Screen.new(preferences, seed), keyboard = Keyboard.new()
   loop {
     output.play(film.latest_throw(lesson.sea, seed), edit keyboard)
