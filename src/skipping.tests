@@ -32,3 +32,17 @@ test "no throw leaves the board, or skips more often than one at the best angle"
     }
   }
 }
+
+test "the farther an angle is from the best, the fewer islets it leaves" {
+  angle: Angle = each(1..=89)
+  expected = match angle {
+    19..=21 => 6
+    18..=25 => 5
+    15..=32 => 4
+    8..=45 => 3
+    2..=58 => 2
+    else => 1
+  }
+
+  expect gaps(:doily, angle).size == expected
+}
