@@ -8,6 +8,13 @@
   decides how a stone skips.
 - Suggestions come "between throws", so the first throw isn't up to the class. It's always the
   spec's: the lighthouse, eleven sheep, the left half of the pub.
+- The register is 31 rows tall and the map up to 46, so in a 24-row window their tops scroll away as
+  they're written. They could be split into pages that wait for Enter.
+- Below 80 columns the board's lines wrap. We could refuse to start, or draw a narrower board.
+- "do" is the start of Doily, so "please do" suggests Doily and "do bannock" is refused. We could ask
+  for three letters, but `b`, `s` and `d` would then stop working.
+- An islet is drawn on the map with the symbol of its first lot, so Skillet in one piece shows as
+  grass. Only the register lists all that's on it. The map could give a symbol for each lot.
 
 ## What must always hold
 1. No sheep, building or resident is ever lost or counted twice, whatever is thrown and however.
@@ -39,4 +46,6 @@
   label fits, and north and south aren't to scale.
 - Each half of the pub counts as half a building.
 - Close-ups show only people who are still in the air.
-- The exit code is 0 after the map, 1 if the input can't be read, and 2 for a wrong option.
+- Without animation, each picture stays up for 4 seconds, and 45 ms for each character of its caption.
+- The exit code is 0 after the map, 1 if the input can't be read, 2 for a wrong option, 101 if the
+  output can't be written, and 141 if its pipe is closed.
