@@ -1,20 +1,11 @@
 # Notes
 
 ## Open questions
-- The spec wants animation from a program that "reads and prints whole lines". We never read single
-  keys or take over the screen. On a terminal each frame is printed as whole lines over the last
-  one, and in a pipe the main frames are printed one below another.
-- "An angle" could be a compass bearing. We take it as the angle above the water, since that's what
-  decides how a stone skips.
-- Suggestions come "between throws", so the first throw isn't up to the class. It's always the
-  spec's: the lighthouse, eleven sheep, the left half of the pub.
 - The register is 31 rows tall and the map up to 46, so in a 24-row window their tops scroll away as
   they're written. They could be split into pages that wait for Enter.
 - Below 80 columns the board's lines wrap. We could refuse to start, or draw a narrower board.
 - "do" is the start of Doily, so "please do" suggests Doily and "do bannock" is refused. We could ask
   for three letters, but `b`, `s` and `d` would then stop working.
-- An islet is drawn on the map with the symbol of its first lot, so Skillet in one piece shows as
-  grass. Only the register lists all that's on it. The map could give a symbol for each lot.
 
 ## What must always hold
 1. No sheep, building or resident is ever lost or counted twice, whatever is thrown and however.
@@ -27,6 +18,7 @@
 6. Nobody acts surprised, and the giants say one word a century.
 
 ## Other rules
+- Frames are whole lines. The program never reads single keys or takes over the screen.
 - An island has six lots, and each bounce leaves the sternmost behind. When the next skip would be
   under 4 miles, all that's still aboard settles as one islet, named after its first lot.
 - An island that lands without a bounce keeps its own name.
@@ -44,6 +36,8 @@
   Islands that weren't thrown are on it as "not yet eroded".
 - The map's miles are measured eastward, a column to a mile. Each islet has its own row so that its
   label fits, and north and south aren't to scale.
+- An islet is drawn on the map with the symbol of its first lot, so Skillet in one piece shows as
+  grass. Only the register lists all that's on it.
 - Each half of the pub counts as half a building.
 - Close-ups show only people who are still in the air.
 - Without animation, each picture stays up for 4 seconds, and 45 ms for each character of its caption.
