@@ -337,3 +337,13 @@ test "on a terminal, each Enter that's typed at a prompt lets the lesson continu
     expect lesson.wait_for_exit(1h) == 0
   })
 }
+
+test "\"please do\" doesn't throw Doily" with scenarios {
+  printed = transcript("please do\ndo 30\nDO\ndo bannock\nmap\n", seed: 7)
+  expect throws(printed) == ["Flatsay 23"]
+  expect printed.count("That isn't on the syllabus. One island, one angle, or both, please.") == 4
+}
+
+test "shorter and longer beginnings of Doily throw it" with scenarios {
+  expect throws(transcript("{each("d", "doi")} 20\nmap\n", seed: 7)) == ["Flatsay 23", "Doily 20"]
+}
