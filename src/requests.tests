@@ -80,3 +80,19 @@ test "a line throws just when it's blank, or has an island, an angle or a word f
     }
   }
 }
+
+// The ways that people say yes, no and wait, none of which names an island.
+const replies: List<Text> = [
+  "do", "don't", "done", "so", "sure", "stop", "be", "by", "but", "back", "fine", "for", "ok",
+]
+
+test "an everyday word is refused like any unknown one, whatever comes with it" {
+  (reply, stop) = (each(replies), each("", ".", ",", "?", "!"))
+  for word in [reply + stop, reply.upper_ascii() + stop] {
+    for other in asking_words + idle_words + ["doily", "map", "help", "90"] {
+      expect parse("{word} {other}") == parse("xyzzy {other}")
+      expect parse("{other} {word}") == parse("{other} xyzzy")
+      expect parse("{word} {other}") is not :throw(_) and parse("{other} {word}") is not :throw(_)
+    }
+  }
+}
