@@ -4,8 +4,6 @@
 - The register is 31 rows tall and the map up to 46, so in a 24-row window their tops scroll away as
   they're written. They could be split into pages that wait for Enter.
 - Below 80 columns the board's lines wrap. We could refuse to start, or draw a narrower board.
-- "do" is the start of Doily, so "please do" suggests Doily and "do bannock" is refused. We could ask
-  for three letters, but `b`, `s` and `d` would then stop working.
 
 ## What must always hold
 1. No sheep, building or resident is ever lost or counted twice, whatever is thrown and however.
@@ -27,8 +25,7 @@
 - The prompt waits for as long as it takes. After the fourth throw there's none, and the map follows.
 - On a terminal, a bare Enter during a throw is ignored. Any other line that's typed then answers the
   next prompt.
-- The first letters of an island's name will do, in either case. A line that's only partly
-  understood is refused whole, and what was typed is never printed back.
+- A line that's only partly understood is refused whole, and what was typed is never printed back.
 - In a suggestion, commas, degree signs, a stop after a word, and words such as "throw" and "please"
   are ignored. By themselves, "throw", "skip", "erode", "try", "continue", "next" and "go" count as
   Enter, a `.`, `?` or `!` means `help`, and the rest are refused.

@@ -32,8 +32,10 @@ fn key_words(said: [Text]) -> List<Text> {
   words
 }
 
-// The first letters of a name will do.
-fn stands_for(word: Str, name: Str) -> Bool { not word.is_empty() and name.starts_with(word) }
+// The first letters of a name are enough, except for "do", which may be the verb and not Doily.
+fn stands_for(word: Str, name: Str) -> Bool {
+  not word.is_empty() and word != "do" and name.starts_with(word)
+}
 
 fn island_named(word: Str) -> Island? {
   Island.all.first_where(island => stands_for(word, island.name))

@@ -30,11 +30,11 @@ test "each word for the end means the map" {
   expect parse("{word} 20") == :unclear
 }
 
-test "any first letters of an island's name will do, in either case" {
+test "any first letters of an island's name will do, in either case, except \"do\"" {
   island = each(Island.all)
   for size in 1..=island.title.size {
     letters = island.title[..size]
-    expected: Request = :throw(Suggestion { island })
+    expected: Request = if letters == "Do" { :unclear } else { :throw(Suggestion { island }) }
     expect parse(letters) == expected and parse(letters.upper_ascii()) == expected
   }
 
