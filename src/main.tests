@@ -347,3 +347,14 @@ test "\"please do\" doesn't throw Doily" with scenarios {
 test "shorter and longer beginnings of Doily throw it" with scenarios {
   expect throws(transcript("{each("d", "doi")} 20\nmap\n", seed: 7)) == ["Flatsay 23", "Doily 20"]
 }
+
+test "\"20deg\" is 20 degrees" with scenarios {
+  printed = transcript(each("doily 20deg\n", "20Degrees doily\n"), seed: 7)
+  expect throws(printed)[1] == "Doily 20" and printed.contains("15, 12, 9, 7, 5, 4 miles")
+  expect printed == transcript("doily 20\n", seed: 7)
+}
+
+test "a unit doesn't excuse a bad angle" with scenarios {
+  printed = transcript("doily {each("90deg", "20.5deg", "20x")}\nmap\n", seed: 7)
+  expect throws(printed).size == 1 and printed.contains("a whole number of degrees")
+}
