@@ -96,3 +96,16 @@ test "an everyday word is refused like any unknown one, whatever comes with it" 
     }
   }
 }
+
+test "a unit straight after a number reads as if a space came between" {
+  unit = each("deg", "degree", "degrees", "DEG", "Degree", "DEGREES")
+  (before, after) = each(("", ""), ("doily ", "."), ("", ", doily"), ("try ", "?"), ("30 ", "!"))
+  for number in List.filled_by(100, n => "{n}") + ["-20", "+20", "020", "20.5", "9".repeat(30)] {
+    expect parse("{before}{number}{unit}{after}") == parse("{before}{number} {unit}{after}")
+  }
+}
+
+test "nothing else may be joined to a number, and a unit may be joined to nothing else" {
+  expect parse(each("20d", "20degs", "20degdeg", "deg20", "2deg0", "doily20deg")) == :bad_angle
+  expect parse(each("doilydeg", "ddeg 20", "godeg", "degdeg 20")) == :unclear
+}
