@@ -29,6 +29,8 @@
 - In a suggestion, commas, degree signs, a stop after a word, and words such as "throw" and "please"
   are ignored. By themselves, "throw", "skip", "erode", "try", "continue", "next" and "go" count as
   Enter, a `.`, `?` or `!` means `help`, and the rest are refused.
+- `deg`, `degree` or `degrees` straight after a number, in either case, is read as if a space came
+  between.
 - `end`, `quit`, `q` and `exit` mean `map`, so every lesson that isn't interrupted closes on the map.
   Islands that weren't thrown are on it as "not yet eroded".
 - The map's miles are measured eastward, a column to a mile. Each islet has its own row so that its

@@ -16,12 +16,25 @@ pub type Request =
 
 // Either kind of word is passed over in a suggestion, but only a go-ahead means anything by itself.
 const go_aheads: List<Text> = ["throw", "skip", "erode", "try", "continue", "next", "go"]
-const fillers: List<Text> = ["the", "at", "and", "on", "please", "degrees", "degree", "deg"]
+const fillers: List<Text> = ["the", "at", "and", "on", "please"] + units
+const units: List<Text> = ["degrees", "degree", "deg"]
+
+// A unit straight after a number, as in "20deg", is a word of its own.
+fn split_unit(word: Str) -> List<Text> {
+  for unit in units {
+    number = word.strip_suffix(unit) else continue
+    if number.bytes.last() is some(byte) and byte.is_digit() { return [number, unit] }
+  }
+
+  [word]
+}
 
 // A line's words, in lower case and without their punctuation.
 fn words_of(line: Str) -> List<Text> {
   spaced = line.lower_ascii().replace(",", " ").replace("°", " ")
-  spaced.words().map(word => copy word.trim_suffix(".").trim_suffix("?").trim_suffix("!"))
+  spaced.words()
+    .map(word => copy word.trim_suffix(".").trim_suffix("?").trim_suffix("!"))
+    .flat_map(word => split_unit(word))
 }
 
 fn key_words(said: [Text]) -> List<Text> {
