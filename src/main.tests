@@ -358,3 +358,19 @@ test "a unit doesn't excuse a bad angle" with scenarios {
   printed = transcript("doily {each("90deg", "20.5deg", "20x")}\nmap\n", seed: 7)
   expect throws(printed).size == 1 and printed.contains("a whole number of degrees")
 }
+
+test "a window of 79 columns is refused, unless the output is piped" with scenarios {
+  scenarios.run(main, autostart: false, () => {
+    lesson = start_command("--seed=7 --stills", has_terminal: true)
+    lesson.resize(79, 24)
+    expect lesson.wait_for_exit(1s) == 2
+    expect lesson.terminal_output()
+      == "islands: the board needs 80 columns, and this window has 79\r\n"
+
+    piped = start_command("--seed=7", has_piped_output: true, has_terminal: true)
+    piped.resize(79, 24)
+    piped.close_input()
+    expect piped.wait_for_exit(1s) == 0
+    expect throws(piped.stdout()).size == 4 and piped.stdout().contains("Class dismissed")
+  })
+}
