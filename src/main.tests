@@ -374,3 +374,25 @@ test "a window of 79 columns is refused, unless the output is piped" with scenar
     expect throws(piped.stdout()).size == 4 and piped.stdout().contains("Class dismissed")
   })
 }
+
+test "a lesson starts just when its lines fit the window, and --help always works" with scenarios {
+  set_time_limit(120s)
+  columns = each(1, 60, 79, 80, 81, 200)
+  (arguments, piped_input) = each(("", none), ("--stills", none), ("--color", some("map\n".bytes)))
+  scenarios.run(main, autostart: false, () => {
+    lesson = start_command("NO_COLOR=1 {arguments}", piped_input: piped_input, has_terminal: true)
+    lesson.resize(columns, 24)
+    if columns >= 80 {
+      expect lesson.wait_for_exit(1s) is none and lesson.stdout().contains("Good morning.")
+      lesson.signal(:kill)
+    } else {
+      expect lesson.wait_for_exit(1s) == 2
+      expect lesson.terminal_output().lines()
+        == ["islands: the board needs 80 columns, and this window has {columns}"]
+    }
+
+    help = start_command("--help", has_terminal: true)
+    help.resize(columns, 24)
+    expect help.wait_for_exit(1s) == 0 and help.stdout().contains("--stills")
+  })
+}
