@@ -3,7 +3,6 @@
 ## Open questions
 - The register is 31 rows tall and the map up to 46, so in a 24-row window their tops scroll away as
   they're written. They could be split into pages that wait for Enter.
-- Below 80 columns the board's lines wrap. We could refuse to start, or draw a narrower board.
 
 ## What must always hold
 1. No sheep, building or resident is ever lost or counted twice, whatever is thrown and however.
@@ -40,5 +39,5 @@
 - Each half of the pub counts as half a building.
 - Close-ups show only people who are still in the air.
 - Without animation, each picture stays up for 4 seconds, and 45 ms for each character of its caption.
-- The exit code is 0 after the map, 1 if the input can't be read, 2 for a wrong option, 101 if the
-  output can't be written, and 141 if its pipe is closed.
+- The exit code is 0 after the map, 1 if the input can't be read, 2 for a wrong option or a window
+  that's too narrow, 101 if the output can't be written, and 141 if its pipe is closed.

@@ -3,6 +3,7 @@ import random
 import unicode/wrapping
 import ./chalk { Chalk, Mark, Picture, Row, row_of, width }
 
+pub const full_width = width + 2  // With the frame.
 pub const picture_height = 17
 pub const caption_height = 3
 const caption_width = 68

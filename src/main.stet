@@ -1,6 +1,7 @@
 // Gives the lesson: shows each throw, and asks the class for a suggestion before the next.
 import cli
 import io
+import ./board
 import ./chart
 import ./film
 import ./keyboard { Keyboard }
@@ -55,6 +56,13 @@ fn teach(seed: Int, preferences: Preferences) {
 
 fn main() -> u8 {
   options = cli.read<Options>("islands") catch e { return cli.report(e) }
+  if screen.window() is some(window) and window.is_too_narrow() {
+    return io.report(
+      2,
+      "islands: the board needs {board.full_width} columns, and this window has {window.columns}",
+    )
+  }
+
   preferences = Preferences {
     stills: options.stills,
     color: options.color,

@@ -144,6 +144,7 @@ test "a terminal gets the animation, unless it's too small or stills were asked 
     each(("", 80, 24, true), ("--stills", 80, 24, false), ("", 79, 24, false), ("", 80, 22, false))
   scenarios.run(main, autostart: false, () => {
     lesson = start_command(arguments, has_terminal: true)
+    expect lesson.wait_for_exit(1s) is none  // It won't start in a window that's already narrow.
     lesson.resize(columns, rows)
     expect lesson.wait_for_exit(20s) is none
     expect not lesson.terminal_output().contains("Any suggestions?")

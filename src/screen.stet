@@ -15,6 +15,16 @@ pub data Preferences { stills: Bool, color: Bool, pause_percent: Size }
 
 pub type Screen { slate: Board, palette: ColorSupport, may_animate: Bool, pause_percent: Size }
 
+pub data Window { columns: Int, rows: Int }
+
+// Returns none if the output isn't a terminal, or its size is unknown.
+pub fn window() -> Window? {
+  :ok(columns, rows) = Terminal.size(:output) else return none
+  Window { columns, rows }
+}
+
+pub fn Window.is_too_narrow(self) -> Bool { @columns < board.full_width }
+
 pub fn Screen.new(preferences: Preferences, seed: Int) -> Screen {
   found = terminal.palette(:output)
   Screen {
@@ -33,7 +43,7 @@ fn Screen.pause(self, time: Duration) {
 
 // The cursor can only go back over a frame that hasn't wrapped or scrolled off the top.
 fn has_room_for(rows: [chalk.Row]) -> Bool {
-  Terminal.size(:output) is :ok(columns, lines) and columns >= rows[0].size and lines > rows.size
+  window() is some(found) and not found.is_too_narrow() and found.rows > rows.size
 }
 
 // Goes back to the top of the last frame, and wipes any lines that have been typed below it.
@@ -72,7 +82,7 @@ pub fn Screen.write_up(self, page: Frame) {
 // Says something to the class, below the board.
 pub fn Screen.say(self, words: Str) {
   for line in board.wrap(words, chalk.width) {
-    padded = " {line}".pad_end(chalk.width + 2)
+    padded = " {line}".pad_end(board.full_width)
     Console.print(
       if @palette is :plain | :no_color {
         line
