@@ -1,5 +1,5 @@
 // These tests run the whole program, and look only at what it prints.
-import server/scenarios { run_command, start_command }
+import server/scenarios { HostProcess, run_command, start_command }
 import ./islands { Island, Lot, Resident }
 import ./skipping { Angle }
 
@@ -395,5 +395,74 @@ test "a lesson starts just when its lines fit the window, and --help always work
     help = start_command("--help", has_terminal: true)
     help.resize(columns, 24)
     expect help.wait_for_exit(1s) == 0 and help.stdout().contains("--stills")
+  })
+}
+
+const page_prompt = "Enter to turn the page."
+const three_throws = "skillet 80\ndoily 20\nbannock 20\n"
+
+fn start_lesson(rows: Int, mode: Str = "--stills --pauses 0") -> HostProcess {
+  lesson = start_command("NO_COLOR=1 --seed=7 {mode}", has_terminal: true)
+  lesson.resize(80, rows)
+  lesson
+}
+
+// The last board, which has to be in a window of this height with the cursor's line below it.
+fn page_in_view(lesson: HostProcess, rows: Int) -> Text {
+  printed = lesson.stdout()
+  in_view = printed.lines().last_items(rows - 1).join("\n")
+  expect in_view.contains("╔")
+
+  top = in_view.split_text("╔").last() else panic("a split has a part")
+  (inside, some(below)) = top.cut_text("╝") else panic("no bottom rail")
+  expect below == if lesson.exit_code() is none { "\n{page_prompt}" } else { "" }
+  "╔{inside}╝"
+}
+
+// Presses Enter at each page, and returns all of the pages.
+fn turn_pages(lesson: HostProcess, rows: Int) -> List<Text> {
+  var pages = List<Text>()
+  while lesson.wait_for_exit(1h) is none {
+    pages.push(page_in_view(lesson, rows))
+    expect pages.size < 10
+    lesson.type_text("\n")
+  }
+
+  expect lesson.exit_code() == 0
+  pages + [page_in_view(lesson, rows)]
+}
+
+// The lines between a page's top rail and its caption.
+fn picture_of(page: Str) -> List<Text> {
+  lines = page.lines()
+  lines[1..lines.size - 4].map(line => "{line}")
+}
+
+test "at 80 by 24, the whole ending can be read without scrolling back" with scenarios {
+  scenarios.run(main, autostart: false, () => {
+    lesson = start_lesson(24)
+    lesson.type_text(three_throws)
+    pages = turn_pages(lesson, 24)
+
+    roll = pages.filter(page => page.contains("THE REGISTER"))
+    expect roll.sum(page => picture_of(page).size - 1) == 25 + 1
+    expect roll.any(page => Island.skillet.lots().all(lot => page.contains(lot.contents)))
+    expect roll[roll.size - 1].words().list().join(" ").contains("In all 38 18 29 residents")
+
+    map = pages[roll.size..]
+    expect map.sum(page => page.lines().sum(line => islets_on(line).size)) == 18
+    for words in [
+      "+---------+",
+      "☼ light",
+      "Lamp Rock",
+      "The Eleven",
+      "▒ Left Pub",
+      "▒ Right Pub",
+      "Second Post",
+      "6 miles, 36 minutes",
+      "22:00 > 22:36",
+    ] {
+      expect map[map.size - 1].contains(words)
+    }
   })
 }
