@@ -466,3 +466,34 @@ test "at 80 by 24, the whole ending can be read without scrolling back" with sce
     }
   })
 }
+
+// The register and the map, as a pipe gets them.
+fn piped_ending(typed: Str) -> List<Text> {
+  transcript(typed, seed: 7).split_text("╔").list().last_items(2).map(page => "╔{page.trim()}")
+}
+
+// The rows of the register, the map and the timetable, without their heads or the open sea.
+fn facts_on(pages: [Text]) -> List<Text> {
+  pages
+    .flat_map(page => picture_of(page)[if page.contains("THE REGISTER") { 1 } else { 3 }..])
+    .filter(line => not line.trim_prefix("║").trim_suffix("║").trim_chars(sea_marks).is_empty())
+    .sorted()
+}
+
+const sea_marks = ascii_set(" ~.")
+
+type WindowHeight = Int where 1 <= it <= 60
+
+test "in any window, all that a pipe gets of the ending is in view once" (
+  rows: WindowHeight,
+  angles: [Angle; 3],
+) with scenarios {
+  set_time_limit(120s)
+  typed = angles[..each(0, 3)].map(angle => "{angle}\n").join("") + "map\n"
+  expected = facts_on(piped_ending(typed))
+  scenarios.run(main, autostart: false, () => {
+    lesson = start_lesson(rows)
+    lesson.type_text(typed)
+    expect facts_on(turn_pages(lesson, max(rows, 24))) == expected
+  })
+}
