@@ -6,6 +6,7 @@ import ./chalk { Chalk, Mark, Picture, Row, row_of, width }
 pub const full_width = width + 2  // With the frame.
 pub const picture_height = 17
 pub const caption_height = 3
+pub const trim_height = caption_height + 2  // The caption and the two rails.
 const caption_width = 68
 
 // A still is a frame that tells the story by itself. Only those are printed if the output can't be

@@ -5,6 +5,7 @@ import ./chalk { Picture, width }
 import ./ferry { clock }
 import ./islands { Island }
 import ./lecturer
+import ./pages { Booklet }
 import ./sketches
 import ./skipping { Chain, longest_reach }
 
@@ -130,7 +131,7 @@ fn timetable(sea: Archipelago) -> Picture {
   miles = sea.chains[0].islets[right_pub_at].gap
   day = ferry.sailings(miles, cargoes.size)
 
-  var picture = Picture.new(cargoes.size + 4)
+  var picture = Picture.new(cargoes.size + 3)
   picture.write(1, 0, "REVISED FERRY TIMETABLE", :pink)
   picture.write(
     26,
@@ -161,10 +162,29 @@ fn timetable(sea: Archipelago) -> Picture {
 pub fn frame(sea: Archipelago) -> Frame {
   Frame {
     heading: "THE ISLANDS AS WE FIND THEM TODAY · Year {100 * sea.chains.size}",
-    picture: Picture { rows: map(sea).rows + timetable(sea).rows },
+    picture: Picture { rows: map(sea).rows + timetable(sea).rows + Picture.new(1).rows },
     caption: lecturer.farewell,
     footing: "Class dismissed",
     hold: 0s,
     is_still: true,
+  }
+}
+
+// Cuts the map between its lanes. Flatsay's is moved to the end, to be on a page with the
+// timetable.
+pub fn booklet(sea: Archipelago) -> Booklet {
+  [flatsay, near_north, far_south, far_north] =
+    lanes(sea).map(lane => lane.height()) else panic("there are four islands")
+
+  // Knobble is three rows tall, and its peak is in the blank row of the lane to its north.
+  rows = map(sea).rows
+  var blocks = pages.cut(rows[legend_height..], [far_north, near_north - 1, 3, flatsay, far_south])
+  pub_block = blocks.remove(3) + timetable(sea).rows
+  Booklet {
+    whole: frame(sea),
+    head: copy rows[..legend_height],
+    unread: blocks + [pub_block],
+    early_caption: lecturer.more_map,
+    ends_lesson: true,
   }
 }

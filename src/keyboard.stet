@@ -3,7 +3,7 @@ import io
 import tasks
 
 // `is_echoed` says that typing shows on the terminal that has the board.
-pub type Keyboard { input: io.Reader, is_echoed: Bool, typed_ahead: Deque<Text> }
+pub type Keyboard { input: io.Reader, pub readonly is_echoed: Bool, typed_ahead: Deque<Text> }
 
 pub fn Keyboard.new() -> Keyboard {
   Keyboard {
@@ -44,4 +44,10 @@ pub fn Keyboard.listen(edit self, time: Duration) -> Size {
   }
 
   lines.size
+}
+
+// Drops all that has been typed so far, so that it can't turn a page that hasn't been read.
+pub fn Keyboard.forget(edit self) {
+  @catch_up()
+  @typed_ahead.clear()
 }

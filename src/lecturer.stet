@@ -128,4 +128,6 @@ pub fn after_word(turn: Int) -> Text {
 
 pub const roll_call = "Before we finish, the register. Everyone is present. The residents are the same ones we started with, which is put down to the sea air and getting out a lot."
 
+pub const more_map = "The map used to fit on one board. It has spread a little over the years, as we all do. Please copy down this part before the tide comes in."
+
 pub const farewell = "And that is how the islands formed. The process is quite finished, and there is no reason to live anywhere pointed. Next week: mountains, and who left them there."

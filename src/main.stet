@@ -1,6 +1,7 @@
 // Gives the lesson: shows each throw, and asks the class for a suggestion before the next.
 import cli
 import io
+import ./archipelago { Archipelago }
 import ./board
 import ./chart
 import ./film
@@ -8,7 +9,7 @@ import ./keyboard { Keyboard }
 import ./lesson { Lesson }
 import ./register
 import ./requests
-import ./screen { Preferences, Screen }
+import ./screen { Preferences, Screen, Window }
 
 // A geography lesson on how the islands formed. It was gradual erosion.
 data Options {
@@ -40,9 +41,26 @@ fn ask(edit lesson: Lesson, edit keyboard: Keyboard, output: Screen) -> Bool {
   false
 }
 
+// Shows the register and the map in pages, and waits after each but the last.
+fn close_in_pages(sea: Archipelago, first_window: Window, edit keyboard: Keyboard, output: Screen) {
+  var booklets = [register.booklet(sea), chart.booklet(sea)]
+  for edit booklet in booklets {
+    while not booklet.unread.is_empty() {
+      window = screen.window() else first_window
+      output.write_page(booklet.next_page(window.rows))
+      if booklet.ends_lesson and booklet.unread.is_empty() { return }
+
+      keyboard.forget()
+      output.say("Enter to turn the page.")
+      _ = keyboard.next_line()
+    }
+  }
+}
+
 fn teach(seed: Int, preferences: Preferences) {
   // The closing pages don't come while the class still has a turn.
   claim before Screen.write_up(_, _) { last ask returned false }
+  claim before close_in_pages(_, _, _, _) { last ask returned false }
 
   var lesson = Lesson.new(seed), output = Screen.new(preferences, seed), keyboard = Keyboard.new()
   loop {
@@ -50,8 +68,13 @@ fn teach(seed: Int, preferences: Preferences) {
     if not ask(edit lesson, edit keyboard, output) { break }
   }
 
-  output.write_up(register.frame(lesson.sea))
-  output.write_up(chart.frame(lesson.sea))
+  // Pages need somebody to turn them, and a window that they can fit.
+  if keyboard.is_echoed and screen.window() is some(window) and not window.is_too_narrow() {
+    close_in_pages(lesson.sea, window, edit keyboard, output)
+  } else {
+    output.write_up(register.frame(lesson.sea))
+    output.write_up(chart.frame(lesson.sea))
+  }
 }
 
 fn main() -> u8 {

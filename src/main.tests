@@ -154,6 +154,7 @@ test "a terminal gets the animation, unless it's too small or stills were asked 
     expect lesson.terminal_output().contains("{escape}[22F") == is_animated
 
     lesson.type_text("map\n")
+    lesson.close_input()
     expect lesson.wait_for_exit(1m) == 0
   })
 }
@@ -234,6 +235,7 @@ test "the prompt waits for as long as it takes" with scenarios {
     expect throws(lesson.terminal_output()).size == 1
 
     lesson.type_text("doily 33\nmap\n")
+    lesson.close_input()
     expect lesson.wait_for_exit(1h) == 0
     expect throws(lesson.terminal_output())[1..] == ["Doily 33"]
   })
@@ -495,5 +497,40 @@ test "in any window, all that a pipe gets of the ending is in view once" (
     lesson = start_lesson(rows)
     lesson.type_text(typed)
     expect facts_on(turn_pages(lesson, max(rows, 24))) == expected
+  })
+}
+
+test "at 80 by 50, the register and the map are a page each, as a pipe gets them" with scenarios {
+  expected = piped_ending(three_throws)
+  scenarios.run(main, autostart: false, () => {
+    lesson = start_lesson(50)
+    lesson.type_text(three_throws)
+    expect turn_pages(lesson, 50) == expected and lesson.stdout().count(page_prompt) == 1
+  })
+}
+
+test "only a line that's typed after a page's prompt turns it" with scenarios {
+  set_time_limit(120s)
+  mode = each("", "--stills")
+  scenarios.run(main, autostart: false, () => {
+    lesson = start_lesson(24, mode)
+    expect lesson.wait_for_exit(1h) is none
+    lesson.type_text("map\n")
+    expect lesson.wait_for_exit(1s) is none
+    expect lesson.stdout().contains("THE REGISTER") and not lesson.stdout().contains(page_prompt)
+
+    lesson.type_text("\n\n")
+    expect lesson.wait_for_exit(1h) is none and lesson.stdout().count(page_prompt) == 1
+
+    // The second line comes before the second page's prompt.
+    lesson.type_text("doily 20\nq\n")
+    expect lesson.wait_for_exit(1h) is none and lesson.stdout().count(page_prompt) == 2
+
+    rest = turn_pages(lesson, 24).join("\n")
+    for name in ["Bannock", "Skillet", "Doily"] {
+      expect rest.count("{name} (not yet eroded)") == 1
+    }
+
+    expect throws(lesson.stdout()).size == 1
   })
 }

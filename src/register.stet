@@ -4,6 +4,7 @@ import ./board { Frame }
 import ./chalk { Chalk, Picture }
 import ./islands { Census, census }
 import ./lecturer
+import ./pages { Booklet }
 
 data Entry { place: Text, contents: Text, sheep: Text, buildings: Text, residents: Text }
 
@@ -62,5 +63,19 @@ pub fn frame(sea: Archipelago) -> Frame {
     footing: "Before erosion: {before.sheep} sheep, {before.buildings()} buildings, {before.residents} residents",
     hold: 10s,
     is_still: true,
+  }
+}
+
+// A place's rows stay together, and the totals stay with the last place.
+pub fn booklet(sea: Archipelago) -> Booklet {
+  whole = frame(sea)
+  var heights: List<Int> = sea.places().map(place => place.lots.size)
+  heights[heights.size - 1] += 1
+  Booklet {
+    whole,
+    head: copy whole.picture.rows[..1],
+    unread: pages.cut(whole.picture.rows[1..], heights),
+    early_caption: lecturer.roll_call,
+    ends_lesson: false,
   }
 }

@@ -8,7 +8,7 @@ import ./chalk
 import ./keyboard { Keyboard }
 import ./reel { reading_time }
 
-const line_time = 150ms  // For a page that's too tall to appear all at once.
+const line_time = 150ms  // For the register and the map, which are written a line at a time.
 const looking_time = 4s  // For a still, whose picture and caption both arrive unseen.
 
 pub data Preferences { stills: Bool, color: Bool, pause_percent: Size }
@@ -77,6 +77,14 @@ pub fn Screen.write_up(self, page: Frame) {
   }
 
   @pause(page.hold)
+}
+
+// Writes up a page that the class will turn, so it needs no pause after it.
+pub fn Screen.write_page(self, page: Frame) {
+  for row in page.rows() {
+    @pause(line_time)
+    Console.print(chalk.paint(row, @palette))
+  }
 }
 
 // Says something to the class, below the board.
