@@ -3,7 +3,12 @@ import io
 import tasks
 
 // `is_echoed` says that typing shows on the terminal that has the board.
-pub type Keyboard { input: io.Reader, pub readonly is_echoed: Bool, typed_ahead: Deque<Text> }
+pub type Keyboard {
+  input: io.Reader,
+  pub readonly is_echoed: Bool,
+  pub readonly has_ended: Bool = false,
+  typed_ahead: Deque<Text>,
+}
 
 pub fn Keyboard.new() -> Keyboard {
   Keyboard {
@@ -13,16 +18,20 @@ pub fn Keyboard.new() -> Keyboard {
   }
 }
 
-// Waits for a line, and returns none once the input has ended.
-pub fn Keyboard.next_line(edit self) -> Text? {
-  @typed_ahead.pop_front() else @input.read_line().map(line => line.utf8_lossy())
+fn Keyboard.read_line(edit self) -> Text? {
+  line = @input.read_line()
+  if line is none { @has_ended = true }
+  line.map(bytes => bytes.utf8_lossy())
 }
+
+// Waits for a line, and returns none once the input has ended.
+pub fn Keyboard.next_line(edit self) -> Text? { @typed_ahead.pop_front() else @read_line() }
 
 // Waits for this long, and returns the lines that have been echoed by then and not yet read.
 fn Keyboard.echoed_lines(edit self, time: Duration) -> List<Text> {
   var lines = List<Text>()
   tasks.limit_waits(time, () => {
-    while @is_echoed and @input.read_line() is some(line) { lines.push(line.utf8_lossy()) }
+    while @is_echoed and @read_line() is some(line) { lines.push(line) }
     _ = tasks.sleep(time)
   }) catch io.Error { reason: :busy | :canceled, .. } {}
 

@@ -41,18 +41,24 @@ fn ask(edit lesson: Lesson, edit keyboard: Keyboard, output: Screen) -> Bool {
   false
 }
 
+// Waits for the page to be turned, and returns false if the rest should follow without waiting.
+fn wait_for_turn(edit keyboard: Keyboard, output: Screen) -> Bool {
+  keyboard.forget()
+  if keyboard.has_ended { return false }
+
+  output.say("Enter to turn the page.")
+  keyboard.next_line() is some(line) and requests.parse(line) != :finish
+}
+
 // Shows the register and the map in pages, and waits after each but the last.
 fn close_in_pages(sea: Archipelago, first_window: Window, edit keyboard: Keyboard, output: Screen) {
-  var booklets = [register.booklet(sea), chart.booklet(sea)]
+  var booklets = [register.booklet(sea), chart.booklet(sea)], is_waiting = true
   for edit booklet in booklets {
     while not booklet.unread.is_empty() {
       window = screen.window() else first_window
       output.write_page(booklet.next_page(window.rows))
       if booklet.ends_lesson and booklet.unread.is_empty() { return }
-
-      keyboard.forget()
-      output.say("Enter to turn the page.")
-      _ = keyboard.next_line()
+      if is_waiting { is_waiting = wait_for_turn(edit keyboard, output) }
     }
   }
 }

@@ -534,3 +534,58 @@ test "only a line that's typed after a page's prompt turns it" with scenarios {
     expect throws(lesson.stdout()).size == 1
   })
 }
+
+// All that's written from the register on, without the prompts.
+fn ending_of(lesson: HostProcess) -> Text {
+  printed = lesson.stdout()
+  start = printed.find_bytes("╔═ THE REGISTER") else panic("no register")
+  printed[start..].replace("{page_prompt}\n", "")
+}
+
+fn all_pages(typed: Str) -> Text {
+  lesson = start_lesson(24)
+  lesson.type_text(typed)
+  _ = turn_pages(lesson, 24)
+  ending_of(lesson)
+}
+
+test "at a page, a word for the map or the end of the input writes all the rest" with scenarios {
+  word = each("map", "end", "quit", "q", "exit", "Map, please.", "")
+  scenarios.run(main, autostart: false, () => {
+    lesson = start_lesson(24)
+    lesson.type_text("map\n")
+    expect lesson.wait_for_exit(1h) is none
+    if word == "" { lesson.close_input() } else { lesson.type_text("{word}\n") }
+
+    expect lesson.wait_for_exit(1s) == 0 and lesson.stdout().count(page_prompt) == 1
+    expect ending_of(lesson) == all_pages("map\n")
+  })
+}
+
+test "if the input ends before a page's prompt, the pages follow without one" with scenarios {
+  set_time_limit(120s)
+  moment = each("Good morning.", "Any suggestions?", "THE REGISTER")
+  scenarios.run(main, autostart: false, () => {
+    lesson = start_lesson(24, "--stills --pauses 20")
+    lesson.type_text(three_throws)
+    while not lesson.stdout().contains(moment) { expect lesson.wait_for_exit(300ms) is none }
+    lesson.close_input()
+
+    expect lesson.wait_for_exit(1h) == 0 and not lesson.stdout().contains(page_prompt)
+    expect ending_of(lesson) == all_pages(three_throws)
+  })
+}
+
+test "any other line turns one page and throws nothing" with scenarios {
+  line = each("doily 20", "help", "map doily", "xyzzy", ",")
+  scenarios.run(main, autostart: false, () => {
+    lesson = start_lesson(24)
+    lesson.type_text("map\n")
+    expect lesson.wait_for_exit(1h) is none
+    lesson.type_text("{line}\n")
+    expect lesson.wait_for_exit(1h) is none and lesson.stdout().count(page_prompt) == 2
+
+    _ = turn_pages(lesson, 24)
+    expect ending_of(lesson) == all_pages("map\n")
+  })
+}
