@@ -1,5 +1,5 @@
 // These tests read the map as the class would, by its labels and its own ruler.
-import ./helpers { cells, endings, islet_names, lines_of }
+import ./helpers { cells, endings, islet_names, lines_of, pages_of }
 
 data Mapped { name: Text, symbol: Char, mile: Int, gap_label: Int? }
 
@@ -118,4 +118,45 @@ test "the timetable links the halves of the pub, as far apart as they are on the
 test "a gap of 4 miles isn't labeled as .4" {
   lines = lines_of(frame(Archipelago.new(23)))
   expect lines[row_with(lines, "Second Post")].contains(" 4 ▒⌂▒ Second Post")
+}
+
+fn islets_on(lines: [Text]) -> List<Mapped> {
+  List.filled_by(lines.size, y => y).filter_map(y => islet_on(lines, y))
+}
+
+test "however the pages fall, each chain is whole on one, and they close on the ferry" {
+  set_time_limit(120s)
+  angle = each(1..=89)
+  for at, sea in endings(angle) {
+    whole = lines_of(frame(sea))
+
+    // The shortest window, the tallest that the map doesn't fit, and one in between.
+    height = frame(sea).rows().size
+    for window_rows in [24, height, 24 + (angle + at) % (height - 24)] {
+      parts = pages_of(booklet(sea), window_rows).map(page => lines_of(page))
+      expect parts.size > 1 and parts.all(lines => lines[..3] == whole[..3])
+      expect parts.sum(lines => islets_on(lines).size) == islets_on(whole).size
+
+      for chain in sea.chains {
+        title = " {chain.island.title.upper_ascii()} CHAIN, "
+        page =
+          parts.first_where(lines => lines.any(line => line.contains(title))) else panic("lost")
+        on_page = islets_on(page)
+        expect chain_titled(whole, title).all(islet => on_page.has(islet))
+      }
+
+      all_lines = parts.flat_map(lines => lines)
+      labels = sea.whole_islands().map(island => "{island.title} (not yet eroded)")
+      for label in labels + ["Knobble", "The Two Stacks", "TIMETABLE"] {
+        expect all_lines.count(line => line.contains(label)) == 1
+      }
+
+      last = parts[parts.size - 1]
+      table_y = row_with(last, "TIMETABLE")
+      expect row_with(last, "FLATSAY CHAIN") < table_y
+      expect last[table_y..] == whole[row_with(whole, "TIMETABLE")..whole.size - 1]
+    }
+
+    expect pages_of(booklet(sea), height + 1) == [frame(sea)]
+  }
 }

@@ -2,6 +2,7 @@
 import ./archipelago { Archipelago }
 import ./board { Frame }
 import ./chalk
+import ./pages { Booklet }
 import ./skipping { Angle, Chain }
 
 pub fn lines_of(frame: Frame) -> List<Text> { frame.picture.rows.map(row => chalk.plain(row)) }
@@ -32,4 +33,19 @@ pub fn endings(angle: Angle) -> List<Archipelago> {
 pub fn islet_names(chain: Chain) -> List<Text> {
   if chain.islets.size == 1 { return ["{chain.island.title}"] }
   chain.island.lots()[..chain.islets.size].map(lot => "{lot.islet}")
+}
+
+// A booklet's pages, each of which has to fit the window with what's printed below it.
+pub fn pages_of(take booklet: Booklet, window_rows: Int) -> List<Frame> {
+  var found = List<Frame>()
+  while not booklet.unread.is_empty() {
+    page = booklet.next_page(window_rows)
+    is_last = booklet.unread.is_empty()
+    expect page.rows().size + (if is_last and booklet.ends_lesson { 1 } else { 2 }) <= window_rows
+    expect page.footing == if is_last { booklet.whole.footing[..] } else { "Continued" }
+    expect board.caption_lines(page.caption).size <= board.caption_height
+    found.push(page)
+  }
+
+  found
 }

@@ -589,3 +589,37 @@ test "any other line turns one page and throws nothing" with scenarios {
     expect ending_of(lesson) == all_pages("map\n")
   })
 }
+
+test "the ending is whole if the input or the output is piped, or the window has been narrowed"
+    with scenarios {
+  expected = piped_ending("map\n").join("\n") + "\n"
+  (piped_input, has_piped_output, columns) =
+    each<([u8]?, Bool, Int)>(("map\n", false, 80), (none, true, 80), (none, false, 79))
+  scenarios.run(main, autostart: false, () => {
+    lesson = start_command(
+      "NO_COLOR=1 --seed=7 --stills",
+      piped_input: piped_input,
+      has_piped_output: has_piped_output,
+      has_terminal: true,
+    )
+    expect lesson.wait_for_exit(1s) is none
+    lesson.resize(columns, 24)
+    lesson.type_text("map\n")
+    expect lesson.wait_for_exit(1h) == 0 and lesson.stdout().ends_with(expected)
+  })
+}
+
+test "each page fits the window as it is by then" with scenarios {
+  expected = facts_on(piped_ending(three_throws))
+  (before, after) = each((50, 24), (24, 50))
+  scenarios.run(main, autostart: false, () => {
+    lesson = start_lesson(before)
+    lesson.type_text(three_throws)
+    expect lesson.wait_for_exit(1h) is none
+    first = page_in_view(lesson, before)
+
+    lesson.resize(80, after)
+    lesson.type_text("\n")
+    expect facts_on([first] + turn_pages(lesson, after)) == expected
+  })
+}

@@ -1,4 +1,4 @@
-import ./helpers { cells, endings, islet_names, lines_of }
+import ./helpers { cells, endings, islet_names, lines_of, pages_of }
 import ./islands { Island }
 
 fn rows(sea: Archipelago) -> List<List<Text>> { lines_of(frame(sea)).map(line => cells(line)) }
@@ -74,5 +74,21 @@ test "however the lesson ends, each row is on the right islet, and the rows add 
     expect entries.sum(row => halves(row[3])) == 2 * 18
     expect entries.sum(row => if row.size > 4 { row[4].count(",") + 1 } else { 0 }) == 29
     expect page[page.size - 1] == ["In all", "38", "18", "29 residents"]
+  }
+}
+
+test "however the pages fall, they have the heads, each row once, and no place split" {
+  set_time_limit(120s)
+  for sea in endings(each(1..=89)) {
+    whole = lines_of(frame(sea))
+    for window_rows in 24..=33 {
+      parts = pages_of(booklet(sea), window_rows).map(page => lines_of(page))
+      expect parts.size == 2 and parts.flat_map(lines => copy lines[1..]) == whole[1..]
+      for lines in parts {
+        expect lines[0] == whole[0] and cells(lines[1])[0] is not "\"" | "In all"
+      }
+    }
+
+    expect pages_of(booklet(sea), 34) == [frame(sea)]
   }
 }
