@@ -49,6 +49,8 @@
   south, except that Flatsay's chain comes last, with the whole timetable below it.
 - Every page but the last is followed by "Enter to turn the page.", and waits. Any line turns one
   page and throws nothing. Lines that were typed before that prompt appeared are dropped.
+- What's typed while a page is being written is wiped from it, unless the terminal is too plain to
+  move its cursor.
 - After `map` at that prompt, or the end of the input at any time, the remaining pages follow with
   no prompts between them.
 - Each half of the pub counts as half a building.

@@ -38,14 +38,14 @@ fn Keyboard.echoed_lines(edit self, time: Duration) -> List<Text> {
   lines
 }
 
-// Keeps all that was typed before a throw began, for the prompts after it.
+// Keeps all that was typed before a throw or a page began, so that it isn't counted as new.
 pub fn Keyboard.catch_up(edit self) {
   if not @is_echoed { return }
   for line in @echoed_lines(20ms) { @typed_ahead.push_back(line) }
 }
 
-// Waits through a pause in a throw, and returns how many lines were typed. They're kept too, except
-// that a bare Enter is only impatience, and mustn't cost the class its next turn.
+// Waits through a pause, and returns how many lines were typed. They're kept too, except that a
+// bare Enter is only impatience, and mustn't cost the class its next turn.
 pub fn Keyboard.listen(edit self, time: Duration) -> Size {
   lines = @echoed_lines(time)
   for line in lines {
@@ -55,8 +55,5 @@ pub fn Keyboard.listen(edit self, time: Duration) -> Size {
   lines.size
 }
 
-// Drops all that has been typed so far, so that it can't turn a page that hasn't been read.
-pub fn Keyboard.forget(edit self) {
-  @catch_up()
-  @typed_ahead.clear()
-}
+// Drops the lines that have been kept for later prompts.
+pub fn Keyboard.forget(edit self) { @typed_ahead.clear() }

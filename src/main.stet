@@ -43,7 +43,6 @@ fn ask(edit lesson: Lesson, edit keyboard: Keyboard, output: Screen) -> Bool {
 
 // Waits for the page to be turned, and returns false if the rest should follow without waiting.
 fn wait_for_turn(edit keyboard: Keyboard, output: Screen) -> Bool {
-  keyboard.forget()
   if keyboard.has_ended { return false }
 
   output.say("Enter to turn the page.")
@@ -56,7 +55,7 @@ fn close_in_pages(sea: Archipelago, first_window: Window, edit keyboard: Keyboar
   for edit booklet in booklets {
     while not booklet.unread.is_empty() {
       window = screen.window() else first_window
-      output.write_page(booklet.next_page(window.rows))
+      output.write_page(booklet.next_page(window.rows), window.rows, edit keyboard)
       if booklet.ends_lesson and booklet.unread.is_empty() { return }
       if is_waiting { is_waiting = wait_for_turn(edit keyboard, output) }
     }

@@ -411,7 +411,7 @@ fn start_lesson(rows: Int, mode: Str = "--stills --pauses 0") -> HostProcess {
 
 // The last board, which has to be in a window of this height with the cursor's line below it.
 fn page_in_view(lesson: HostProcess, rows: Int) -> Text {
-  printed = lesson.stdout()
+  printed = lesson.stdout().replace("{escape}[G", "")
   in_view = printed.lines().last_items(rows - 1).join("\n")
   expect in_view.contains("╔")
 

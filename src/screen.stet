@@ -46,6 +46,8 @@ fn has_room_for(rows: [chalk.Row]) -> Bool {
   window() is some(found) and not found.is_too_narrow() and found.rows > rows.size
 }
 
+const line_start = "\u{1b}[G"  // Goes back over a line that's only partly typed.
+
 // Goes back to the top of the last frame, and wipes any lines that have been typed below it.
 fn rewind(height: Size, typed_lines: Size) -> Text {
   "\u{1b}[{height + typed_lines}F{if typed_lines > 0 { "\u{1b}[J" } else { "" }}"
@@ -79,12 +81,28 @@ pub fn Screen.write_up(self, page: Frame) {
   @pause(page.hold)
 }
 
-// Writes up a page that the class will turn, so it needs no pause after it.
-pub fn Screen.write_page(self, page: Frame) {
-  for row in page.rows() {
-    @pause(line_time)
-    Console.print(chalk.paint(row, @palette))
+// Writes up a page that the class will turn. What's typed meanwhile would break the page and push
+// it out of the window, so it's wiped, and it's dropped so that it can't turn the page either.
+pub fn Screen.write_page(self, page: Frame, window_rows: Int, edit keyboard: Keyboard) {
+  keyboard.catch_up()
+  lines = page.rows().map(row => chalk.paint(row, @palette))
+  can_wipe = @palette != :plain
+  start = if can_wipe { line_start } else { "" }
+  Console.print(start + lines[0])
+  for at in 1..lines.size {
+    // Even with no pauses, it takes a moment to see what has been typed.
+    typed_lines = keyboard.listen(max(@paced(line_time), 1ms))
+    if can_wipe and typed_lines > 0 {
+      // The echo may have come just above the latest row, so that's written again. If it has pushed
+      // the top rail out of the window, the whole page is.
+      from = if at + typed_lines >= window_rows { 0 } else { max(at - 1, 1) }
+      Console.print(rewind(at - from, typed_lines) + lines[from..at + 1].join("\n"))
+    } else {
+      Console.print(start + lines[at])
+    }
   }
+
+  keyboard.forget()
 }
 
 // Says something to the class, below the board.
