@@ -1,5 +1,6 @@
 #!/usr/bin/env python3
 # Runs the built program at every angle, and checks its closing map against what it showed.
+import hashlib
 import os
 import pty
 import re
@@ -53,6 +54,11 @@ for angle in range(1, 90):
 
     pub_gap = mapped_gaps(printed, "Flatsay")[3]
     assert f"{pub_gap} ▒]▒ Right Pub" in printed and f"Throw: {pub_gap} miles" in printed, angle
+
+# A piped lesson has no pages, and doesn't change by accident. Any new drawing changes the hash.
+printed = lesson("skillet 80\ndoily 20\nbannock 20\n", seed=7)
+assert "Enter to turn the page." not in printed
+assert hashlib.sha256(printed.encode()).hexdigest().startswith("6b76304decd918c19c47bfef01df1716")
 
 # A very long line is only another thing that isn't on the syllabus.
 assert "syllabus" in lesson("erosion " * 1_000_000 + "\nmap\n", seed=1)
