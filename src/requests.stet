@@ -19,22 +19,20 @@ const go_aheads: List<Text> = ["throw", "skip", "erode", "try", "continue", "nex
 const fillers: List<Text> = ["the", "at", "and", "on", "please"] + units
 const units: List<Text> = ["degrees", "degree", "deg"]
 
-// A unit straight after a number, as in "20deg", is a word of its own.
-fn split_unit(word: Str) -> List<Text> {
+// A unit straight after a number, as in "20deg", is passed over as it would be after a space.
+fn without_unit(word: Str) -> Text {
   for unit in units {
     number = word.strip_suffix(unit) else continue
-    if number.bytes.last() is some(byte) and byte.is_digit() { return [number, unit] }
+    if number.bytes.last() is some(byte) and byte.is_digit() { return number }
   }
 
-  [word]
+  word
 }
 
 // A line's words, in lower case and without their punctuation.
 fn words_of(line: Str) -> List<Text> {
   spaced = line.lower_ascii().replace(",", " ").replace("°", " ")
-  spaced.words()
-    .map(word => copy word.trim_suffix(".").trim_suffix("?").trim_suffix("!"))
-    .flat_map(word => split_unit(word))
+  spaced.words().map(word => without_unit(word.trim_suffix(".").trim_suffix("?").trim_suffix("!")))
 }
 
 fn key_words(said: [Text]) -> List<Text> {
