@@ -1,9 +1,8 @@
 # Notes
 
 ## Open questions
-- A window that's narrowed to under 80 columns during the lesson "behaves as today", but on a
-  terminal the ending comes in pages. No page could fit such a window, so if it's still that narrow
-  when the ending begins, the ending isn't paged. It could wait at each page all the same.
+- After `Which one: …, Bannock, Skillet, Doily, Knobble?` the usual prompt returns, so answering with
+  just `Bannock` throws it. The answer has to be `visit Bannock`. Should a bare name count there?
 
 ## What must always hold
 1. No sheep, building or resident is ever lost or counted twice, whatever is thrown and however.
@@ -17,6 +16,11 @@
 7. In a window of 80 by 24 or more, I can read all of the register, map and timetable without
    scrolling back.
 8. However the pages fall, each row of the register, islet and unthrown island is shown once.
+9. A trip finds everyone and everything where the register would put them at that moment, as far
+   away as the map says. Its rail adds up to 38 sheep, 18 buildings and 29 residents.
+10. Trips change nothing. With the same seed and suggestions, the throws, register, map and timetable
+    are the same, whatever trips come between. A line that asks for a trip never throws.
+11. Nobody on a trip is surprised, and the giants say nothing during one.
 
 ## Other rules
 - Frames are whole lines. The program never reads single keys or takes over the screen.
@@ -25,9 +29,12 @@
 - An island that lands without a bounce keeps its own name.
 - Left to themselves, the giants throw Flatsay at 18° to 25°, and the others at 12° to 34°.
 - Knobble is too pointed to throw, and an islet can't be thrown again.
-- The prompt waits for as long as it takes. After the fourth throw there's none, and the map follows.
-- On a terminal, a bare Enter during a throw is ignored. Any other line that's typed then answers the
-  next prompt for a suggestion, if there is one.
+- The prompt waits for as long as it takes, and returns after a remark or a trip.
+- There's a prompt after the fourth throw too. Enter, `map`, a word that counts as either, or the end
+  of the input closes the lesson. A suggestion gets "There is nothing left to erode.", and any other
+  line its usual answer, even one with Knobble or with an angle that can't be thrown.
+- On a terminal, a bare Enter during a throw or a trip is ignored. Any other line that's typed then
+  answers the next prompt, unless that's a page's.
 - A line that's only partly understood is refused whole, and what was typed is never printed back.
 - In a suggestion, commas, degree signs, a stop after a word, and words such as "throw" and "please"
   are ignored. By themselves, "throw", "skip", "erode", "try", "continue", "next" and "go" count as
@@ -55,6 +62,23 @@
   no prompts between them.
 - Each half of the pub counts as half a building.
 - Close-ups show only people who are still in the air.
+- A line asks for a trip only if it begins with the words for one, apart from "the" and "please". If
+  it mentions giants, it gets the answer about sea stacks.
+- A name is looked for in one thing at a time, so "Morag Dougal" finds nothing. Punctuation and "the"
+  are ignored in the register too. An apostrophe is dropped, and other marks may stand for a space or
+  for nothing, so "Dr.Rendall" and "light-house" are both found.
+- A trip's crossing shows and names the chain's nearer islets, and none beyond. Knobble and unthrown
+  islands have no crossing, and a thrown island has one even if it's in one piece.
+- Each of the 25 rows has its own scene, with its building or pitch, an `@` for each of its sheep, its
+  residents by name, and nobody else. The ground ends in the sea only where the place does.
+- A scene's caption blames erosion, and changes once its island has been thrown. The cricketers are
+  only parted if their pitch is.
+- Every board of a trip has `FIELD TRIP` and the register's year on its top rail, and counts the whole
+  place on its bottom rail. One resident, one building and half a building take the singular.
+- A trip starts on a washed board, and leaves no smears on the next throw. A scene's still has no
+  smears from the scene before it.
+- Without animation, a crossing and each scene get one still. At the usual pauses, a trip to one row
+  takes 30 seconds at most, with animation or without.
 - Without animation, each picture stays up for 4 seconds, and 45 ms for each character of its caption.
 - The exit code is 0 after the map, 1 if the input can't be read, 2 for a wrong option or a window
   that's too narrow, 101 if the output can't be written, and 141 if its pipe is closed.
