@@ -2,13 +2,14 @@
 import ./board { picture_height }
 import ./chalk { Picture, width }
 import ./islands { Island, Resident }
+import ./people
 import ./reel { Reel }
 import ./skipping { Angle, Chain }
 
 // What passes between the two people in a close-up.
 type Business = tea | darts | sliding(Str)
 
-data Speaker { who: Resident, hat: Str, line: Str }
+data Speaker { who: Resident, line: Str }
 
 // The floor rises toward the bow, on the right. The person who's uphill speaks first.
 pub data CloseUp { uphill: Speaker, downhill: Speaker, business: Business, sign: Str, caption: Str }
@@ -17,37 +18,29 @@ pub data CloseUp { uphill: Speaker, downhill: Speaker, business: Business, sign:
 fn teatime(island: Island) -> CloseUp {
   match island {
     :flatsay => CloseUp {
-      uphill: Speaker { who: :gunn, hat: ",(#),", line: "More tea, Minister?" },
-      downhill: Speaker {
-        who: :minister,
-        hat: "_.=._",
-        line: "Thank you. I'll take it from back here.",
-      },
+      uphill: Speaker { who: :gunn, line: "More tea, Minister?" },
+      downhill: Speaker { who: :minister, line: "Thank you. I'll take it from back here." },
       business: :tea,
       sign: "HOME SWEET HOME",
       caption: "Life on the islands is slow and settled. Tea is traditionally poured at a slant, for reasons that are now forgotten.",
     }
     :bannock => CloseUp {
-      uphill: Speaker {
-        who: :agnes,
-        hat: "%%%%%",
-        line: "The sea's gone underneath again, Edith.",
-      },
-      downhill: Speaker { who: :edith, hat: "&&&&&", line: "It'll air the cellar." },
+      uphill: Speaker { who: :agnes, line: "The sea's gone underneath again, Edith." },
+      downhill: Speaker { who: :edith, line: "It'll air the cellar." },
       business: :tea,
       sign: "ABIDE WITH ME",
       caption: "Older houses are often a little out of true. The sisters have never lived anywhere else, apart from just now.",
     }
     :skillet => CloseUp {
-      uphill: Speaker { who: :hector, hat: ".-|-.", line: "Will madam take tea on the terrace?" },
-      downhill: Speaker { who: :muir, hat: "~=*=~", line: "Wherever it comes down, Hector." },
+      uphill: Speaker { who: :hector, line: "Will madam take tea on the terrace?" },
+      downhill: Speaker { who: :muir, line: "Wherever it comes down, Hector." },
       business: :tea,
       sign: "NO RUNNING",
       caption: "Visitors come for the air, of which there is at present a great deal on all sides.",
     }
     :doily => CloseUp {
-      uphill: Speaker { who: :mother, hat: "ooooo", line: "Our Alec says it's all erosion." },
-      downhill: Speaker { who: :aunt, hat: "_/^\\_", line: "He was always the clever one." },
+      uphill: Speaker { who: :mother, line: "Our Alec says it's all erosion." },
+      downhill: Speaker { who: :aunt, line: "He was always the clever one." },
       business: :tea,
       sign: "WIPE YOUR FEET",
       caption: "Two typical inhabitants, chosen at random. I shall be home on Sunday, if somebody can tell me where it is.",
@@ -58,37 +51,29 @@ fn teatime(island: Island) -> CloseUp {
 fn daily_life(island: Island) -> CloseUp {
   match island {
     :flatsay => CloseUp {
-      uphill: Speaker {
-        who: :tam,
-        hat: "_===.",
-        line: "There's a draught from that crack, Dougal.",
-      },
-      downhill: Speaker { who: :dougal, hat: "\\\\|//", line: "I'm allowing for it." },
+      uphill: Speaker { who: :tam, line: "There's a draught from that crack, Dougal." },
+      downhill: Speaker { who: :dougal, line: "I'm allowing for it." },
       business: :darts,
       sign: "STONE'S THROW",
       caption: "The pub is called the Stone's Throw, after nothing in particular. It is the one thing that holds the community together.",
     }
     :bannock => CloseUp {
-      uphill: Speaker { who: :tait, hat: ".-O-.", line: "And what is an island surrounded by?" },
-      downhill: Speaker { who: :ishbel, hat: ">o-o<", line: "Air, Miss." },
+      uphill: Speaker { who: :tait, line: "And what is an island surrounded by?" },
+      downhill: Speaker { who: :ishbel, line: "Air, Miss." },
       business: :sliding(" .-.\n(%:%)\n '-'"),
       sign: "SIT STILL",
       caption: "Standards at the school are higher than they have ever been. The globe is demonstrating continental drift.",
     }
     :skillet => CloseUp {
-      uphill: Speaker { who: :shearer, hat: "((|))", line: "Going anywhere this year, Major?" },
-      downhill: Speaker { who: :major, hat: ".---.", line: "East, by the feel of it." },
+      uphill: Speaker { who: :shearer, line: "Going anywhere this year, Major?" },
+      downhill: Speaker { who: :major, line: "East, by the feel of it." },
       business: :sliding("|\n|___\n|_o_|"),
       sign: "WET SHAVES",
       caption: "Barbering calls for a steady hand and firm ground. Mr Shearer has a very steady hand.",
     }
     :doily => CloseUp {
-      uphill: Speaker { who: :quire, hat: "-(o)-", line: "No whistling, please, Mr Linklater." },
-      downhill: Speaker {
-        who: :linklater,
-        hat: "_|\"|_",
-        line: "It's the wind. I'll have a word.",
-      },
+      uphill: Speaker { who: :quire, line: "No whistling, please, Mr Linklater." },
+      downhill: Speaker { who: :linklater, line: "It's the wind. I'll have a word." },
       business: :sliding(" [==]\n[===]\n[====]"),
       sign: "SILENCE",
       caption: "Doily has one of the few truly mobile libraries. Local History is on its way to Travel.",
@@ -106,15 +91,6 @@ pub fn during(chain: Chain, hop: Size) -> List<CloseUp> {
 
 // A steeper throw tilts the floor more, up to as much as the board can show.
 fn floor_y(angle: Angle, x: Int) -> Int { 15 - (3 + min(angle, 60) / 12) * x / width }
-
-const person = `
-   ( - - )
-    \ _ /
-   .-'v'-.
-   |  :  |
-   |__:__|
-    _| |_
-  `
 
 const window = `
   .----------.
@@ -143,9 +119,7 @@ fn draw_room(edit picture: Picture, sign: Str, angle: Angle, step: Int) {
 // Returns the row of the person's hands.
 fn draw_person(edit picture: Picture, x: Int, speaker: Speaker, angle: Angle) -> Int {
   feet = floor_y(angle, x + 4) - 1
-  picture.stand(x, feet, "  {speaker.hat}\n{person}", :white)
-  picture.write(x + 2, feet - 6, speaker.hat, :yellow)
-  picture.write_centered(x + 4, feet + 2, " {speaker.who.title} ", :blue)
+  people.draw(edit picture, x + 4, feet, speaker.who)
   feet - 2
 }
 
