@@ -65,8 +65,8 @@
 - A line asks for a trip only if it begins with the words for one, apart from "the" and "please". If
   it mentions giants, it gets the answer about sea stacks.
 - A name is looked for in one thing at a time, so "Morag Dougal" finds nothing. Punctuation and "the"
-  are ignored in the register too. An apostrophe is dropped, and other marks may stand for a space or
-  for nothing, so "Dr.Rendall" and "light-house" are both found.
+  are ignored in the register too. A mark that's typed may stand for a space or for nothing, so
+  "Dr.Rendall" and "light-house" are both found.
 - A trip's crossing shows and names the chain's nearer islets, and none beyond. Knobble and unthrown
   islands have no crossing, and a thrown island has one even if it's in one piece.
 - Each of the 25 rows has its own scene, with its building or pitch, an `@` for each of its sheep, its

@@ -92,6 +92,9 @@ pub fn Island.lots(self) -> List<Lot> {
   }
 }
 
+// The island that a lot started on, or none for Knobble's.
+pub fn Lot.origin(self) -> Island? { Island.all.first_where(island => island.lots().has(self)) }
+
 pub fn Lot.residents(self) -> List<Resident> {
   Resident.all.filter(resident => resident.home == self)
 }
