@@ -1,7 +1,5 @@
-import ./helpers { islet_names, lines_of }
+import ./helpers { expect_calm, islet_names, lines_of, text_of }
 import ./islands { Island, Resident }
-
-fn text_of(frame: Frame) -> Text { lines_of(frame).join("\n") }
 
 fn stills(sea: Archipelago) -> List<Frame> { latest_throw(sea, 0).filter(frame => frame.is_still) }
 
@@ -212,12 +210,6 @@ test "in every throw, one word is said, once a century has passed" {
   }
 
   expect said.size == 1 and said[0].words().count() == 1
-}
-
-fn expect_calm(words: Str) {
-  for sign in ["!", "??", "surpris", "wow", "gasp", "amaz", "astonish", "heavens", "giant"] {
-    expect not words.lower_ascii().contains(sign)
-  }
 }
 
 test "nobody acts surprised in any frame of any throw" {

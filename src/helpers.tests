@@ -7,6 +7,14 @@ import ./skipping { Angle, Chain }
 
 pub fn lines_of(frame: Frame) -> List<Text> { frame.picture.rows.map(row => chalk.plain(row)) }
 
+pub fn text_of(frame: Frame) -> Text { lines_of(frame).join("\n") }
+
+pub fn expect_calm(words: Str) {
+  for sign in ["!", "??", "surpris", "wow", "gasp", "amaz", "astonish", "heavens", "giant"] {
+    expect not words.lower_ascii().contains(sign)
+  }
+}
+
 // The columns of a line, which are at least two spaces apart.
 pub fn cells(line: Str) -> List<Text> {
   line.split_text("  ").list().filter(cell => not cell.is_blank()).map(cell => "{cell.trim()}")

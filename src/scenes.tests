@@ -1,0 +1,55 @@
+import ./board { Frame }
+import ./helpers { expect_calm, lines_of, text_of }
+import ./islands { Island, Resident }
+
+fn finished_lots() -> List<Lot> { Island.flatsay.lots() + [islands.knobble] }
+
+fn alone(lot: Lot) -> Place { Place { name: lot.islet, lots: [lot] } }
+
+fn frames_of(place: Place, lot: Lot) -> List<Frame> {
+  var reel = Reel.new()
+  film(edit reel, place, lot)
+  reel.frames
+}
+
+test "every frame has the row's sheep and residents, and nobody else is drawn or mentioned" {
+  lot = each(finished_lots())
+  for frame in frames_of(alone(lot), lot) {
+    text = text_of(frame)
+    expect text.count("@") == lot.sheep and text.contains(lot.contents)
+    expect text.count("( - - )") == Resident.all.count(who => who.home == lot)
+    for who in Resident.all {
+      expect lines_of(frame)[feet + 2].contains(" {who.title} ") == (who.home == lot)
+      expect who.home == lot or not "{text}{frame.caption}".contains(who.title)
+    }
+  }
+}
+
+test "a scene is calm, blames erosion, and ends on one still that has all of its words" {
+  lot = each(finished_lots())
+  frames = frames_of(alone(lot), lot)
+  for frame in frames { expect_calm("{frame.caption}\n{text_of(frame)}") }
+
+  [still] = frames.filter(frame => frame.is_still) else panic("there should be one still")
+  script = scene_of(lot).script
+  expect text_of(still).contains(script.line) and text_of(still).contains(script.reply)
+  expect still.caption.lower_ascii().contains("erosion")
+  expect board.caption_lines(still.caption).size <= board.caption_height
+}
+
+test "something is always moving, besides the sea" {
+  lot = each(finished_lots())
+  views = frames_of(alone(lot), lot).map(frame => lines_of(frame)[..=feet].join("\n"))
+  for at in 0..views.size - 8 { expect views[at..at + 8].any(view => view != views[at]) }
+}
+
+test "the ground ends in the sea only where the place does" {
+  (lots, is_sea_west, is_sea_east) = each<(List<Lot>, Bool, Bool)>(
+    ([:post_office], true, true),
+    ([:post_office, :cottage], true, false),
+    ([:right_pub, :post_office], false, true),
+    ([:right_pub, :post_office, :cottage], false, false),
+  )
+  ground = lines_of(frames_of(Place { name: "", lots }, :post_office)[0])[feet + 1]
+  expect ground.starts_with(" ") == is_sea_west and ground.ends_with(" ") == is_sea_east
+}
