@@ -1,5 +1,5 @@
 // What the class sees on a field trip: one row of the register, carrying on.
-part flatsay_scenes, knobble_scene
+part flatsay_scenes, bannock_scenes, knobble_scene
 
 import ./archipelago { Place }
 import ./board { picture_height }
@@ -33,7 +33,7 @@ data Scene {
   script: Script,
 }
 
-fn scene_of(lot: Lot) -> Scene {
+fn scene_of(lot: Lot, is_thrown: Bool) -> Scene {
   match lot {
     :lighthouse => lighthouse()
     :eleven_sheep => eleven_sheep()
@@ -41,6 +41,12 @@ fn scene_of(lot: Lot) -> Scene {
     :right_pub => right_pub()
     :post_office => post_office()
     :cottage => cottage()
+    :windmill => windmill(is_thrown)
+    :bakery => bakery(is_thrown)
+    :seven_sheep => seven_sheep(is_thrown)
+    :school => school(is_thrown)
+    :bus_shelter => bus_shelter(is_thrown)
+    :manse => manse(is_thrown)
     :pier_house => pier_house()
     else => panic("this row has no scene yet")
   }
@@ -116,9 +122,9 @@ fn Scene.picture(self, place: Place, lot: Lot, step: Int) -> Picture {
   picture
 }
 
-// Films one of the place's rows.
-pub fn film(edit reel: Reel, place: Place, lot: Lot) {
-  scene = scene_of(lot)
+// Films one of the place's rows. What's said depends on whether its island has been thrown.
+pub fn film(edit reel: Reel, place: Place, lot: Lot, is_thrown: Bool) {
+  scene = scene_of(lot, is_thrown)
   reel.say(scene.script.caption)
   for step in 0..last_step { reel.add(scene.picture(place, lot, step), beats: 2) }
   reel.add_still(scene.picture(place, lot, last_step))

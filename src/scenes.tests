@@ -2,19 +2,21 @@ import ./board { Frame }
 import ./helpers { expect_calm, lines_of, text_of }
 import ./islands { Island, Resident }
 
-fn finished_lots() -> List<Lot> { Island.flatsay.lots() + [islands.knobble] }
+fn finished_lots() -> List<Lot> {
+  Island.flatsay.lots() + Island.bannock.lots() + [islands.knobble]
+}
 
 fn alone(lot: Lot) -> Place { Place { name: lot.islet, lots: [lot] } }
 
-fn frames_of(place: Place, lot: Lot) -> List<Frame> {
+fn frames_of(place: Place, lot: Lot, is_thrown: Bool = true) -> List<Frame> {
   var reel = Reel.new()
-  film(edit reel, place, lot)
+  film(edit reel, place, lot, is_thrown)
   reel.frames
 }
 
 test "every frame has the row's sheep and residents, and nobody else is drawn or mentioned" {
   lot = each(finished_lots())
-  for frame in frames_of(alone(lot), lot) {
+  for frame in frames_of(alone(lot), lot, is_thrown: each(false, true)) {
     text = text_of(frame)
     expect text.count("@") == lot.sheep and text.contains(lot.contents)
     expect text.count("( - - )") == Resident.all.count(who => who.home == lot)
@@ -26,12 +28,12 @@ test "every frame has the row's sheep and residents, and nobody else is drawn or
 }
 
 test "a scene is calm, blames erosion, and ends on one still that has all of its words" {
-  lot = each(finished_lots())
-  frames = frames_of(alone(lot), lot)
+  (lot, is_thrown) = (each(finished_lots()), each(false, true))
+  frames = frames_of(alone(lot), lot, is_thrown)
   for frame in frames { expect_calm("{frame.caption}\n{text_of(frame)}") }
 
   [still] = frames.filter(frame => frame.is_still) else panic("there should be one still")
-  script = scene_of(lot).script
+  script = scene_of(lot, is_thrown).script
   expect text_of(still).contains(script.line) and text_of(still).contains(script.reply)
   expect still.caption.lower_ascii().contains("erosion")
   expect board.caption_lines(still.caption).size <= board.caption_height
@@ -52,4 +54,16 @@ test "the ground ends in the sea only where the place does" {
   )
   ground = lines_of(frames_of(Place { name: "", lots }, :post_office)[0])[feet + 1]
   expect ground.starts_with(" ") == is_sea_west and ground.ends_with(" ") == is_sea_east
+}
+
+test "each row has a picture of its own, and a new caption once its island has been thrown" {
+  var pictures = Set<Text>(), captions = List<Text>()
+  for lot in finished_lots() {
+    (before, after) = (frames_of(alone(lot), lot, false), frames_of(alone(lot), lot, true))
+    pictures.add(lines_of(after[0])[3..=feet].join("\n"))
+    captions.push(after[0].caption)
+    if lot.origin() is some(island) and island != :flatsay { captions.push(before[0].caption) }
+  }
+
+  expect pictures.size == finished_lots().size and Set.of(captions).size == captions.size
 }
