@@ -1,5 +1,5 @@
 // What the class sees on a field trip: one row of the register, carrying on.
-part flatsay_scenes, bannock_scenes, knobble_scene
+part flatsay_scenes, bannock_scenes, skillet_scenes, knobble_scene
 
 import ./archipelago { Place }
 import ./board { picture_height }
@@ -33,7 +33,7 @@ data Scene {
   script: Script,
 }
 
-fn scene_of(lot: Lot, is_thrown: Bool) -> Scene {
+fn scene_of(place: Place, lot: Lot, is_thrown: Bool) -> Scene {
   match lot {
     :lighthouse => lighthouse()
     :eleven_sheep => eleven_sheep()
@@ -47,6 +47,12 @@ fn scene_of(lot: Lot, is_thrown: Bool) -> Scene {
     :school => school(is_thrown)
     :bus_shelter => bus_shelter(is_thrown)
     :manse => manse(is_thrown)
+    :bowlers_end => bowlers_end(pitch_at(place, is_thrown))
+    :batters_end => batters_end(pitch_at(place, is_thrown))
+    :nine_sheep => nine_sheep(is_thrown)
+    :barber => barber(is_thrown)
+    :bandstand => bandstand(is_thrown)
+    :hotel => hotel(is_thrown)
     :pier_house => pier_house()
     else => panic("this row has no scene yet")
   }
@@ -124,7 +130,7 @@ fn Scene.picture(self, place: Place, lot: Lot, step: Int) -> Picture {
 
 // Films one of the place's rows. What's said depends on whether its island has been thrown.
 pub fn film(edit reel: Reel, place: Place, lot: Lot, is_thrown: Bool) {
-  scene = scene_of(lot, is_thrown)
+  scene = scene_of(place, lot, is_thrown)
   reel.say(scene.script.caption)
   for step in 0..last_step { reel.add(scene.picture(place, lot, step), beats: 2) }
   reel.add_still(scene.picture(place, lot, last_step))

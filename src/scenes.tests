@@ -3,10 +3,15 @@ import ./helpers { expect_calm, lines_of, text_of }
 import ./islands { Island, Resident }
 
 fn finished_lots() -> List<Lot> {
-  Island.flatsay.lots() + Island.bannock.lots() + [islands.knobble]
+  Island.all[..3].flat_map(island => island.lots()) + [islands.knobble]
 }
 
 fn alone(lot: Lot) -> Place { Place { name: lot.islet, lots: [lot] } }
+
+fn with_neighbors(lot: Lot) -> Place {
+  island = lot.origin() else return alone(lot)
+  Place { name: island.title, lots: island.lots() }
+}
 
 fn frames_of(place: Place, lot: Lot, is_thrown: Bool = true) -> List<Frame> {
   var reel = Reel.new()
@@ -16,7 +21,8 @@ fn frames_of(place: Place, lot: Lot, is_thrown: Bool = true) -> List<Frame> {
 
 test "every frame has the row's sheep and residents, and nobody else is drawn or mentioned" {
   lot = each(finished_lots())
-  for frame in frames_of(alone(lot), lot, is_thrown: each(false, true)) {
+  place = each(alone(lot), with_neighbors(lot))
+  for frame in frames_of(place, lot, is_thrown: each(false, true)) {
     text = text_of(frame)
     expect text.count("@") == lot.sheep and text.contains(lot.contents)
     expect text.count("( - - )") == Resident.all.count(who => who.home == lot)
@@ -29,11 +35,12 @@ test "every frame has the row's sheep and residents, and nobody else is drawn or
 
 test "a scene is calm, blames erosion, and ends on one still that has all of its words" {
   (lot, is_thrown) = (each(finished_lots()), each(false, true))
-  frames = frames_of(alone(lot), lot, is_thrown)
+  place = each(alone(lot), with_neighbors(lot))
+  frames = frames_of(place, lot, is_thrown)
   for frame in frames { expect_calm("{frame.caption}\n{text_of(frame)}") }
 
   [still] = frames.filter(frame => frame.is_still) else panic("there should be one still")
-  script = scene_of(lot, is_thrown).script
+  script = scene_of(place, lot, is_thrown).script
   expect text_of(still).contains(script.line) and text_of(still).contains(script.reply)
   expect still.caption.lower_ascii().contains("erosion")
   expect board.caption_lines(still.caption).size <= board.caption_height
@@ -66,4 +73,13 @@ test "each row has a picture of its own, and a new caption once its island has b
   }
 
   expect pictures.size == finished_lots().size and Set.of(captions).size == captions.size
+}
+
+test "the cricketers are only parted if their pitch is" {
+  lot: Lot = each(:bowlers_end, :batters_end)
+  (before, moved) =
+    (frames_of(with_neighbors(lot), lot, false), frames_of(with_neighbors(lot), lot))
+  expect before[0].caption != moved[0].caption
+  expect not before[0].caption.contains("part") and not moved[0].caption.contains("part")
+  expect frames_of(alone(lot), lot)[0].caption.contains("parted")
 }
