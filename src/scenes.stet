@@ -1,5 +1,5 @@
 // What the class sees on a field trip: one row of the register, carrying on.
-part flatsay_scenes, bannock_scenes, skillet_scenes, knobble_scene
+part flatsay_scenes, bannock_scenes, skillet_scenes, doily_scenes, knobble_scene
 
 import ./archipelago { Place }
 import ./board { picture_height }
@@ -53,8 +53,13 @@ fn scene_of(place: Place, lot: Lot, is_thrown: Bool) -> Scene {
     :barber => barber(is_thrown)
     :bandstand => bandstand(is_thrown)
     :hotel => hotel(is_thrown)
+    :chapel => chapel(is_thrown)
+    :phone_box => phone_box(is_thrown)
+    :gerald => gerald(is_thrown)
+    :library => library(is_thrown)
+    :institute => institute(is_thrown)
+    :bungalow => bungalow(is_thrown)
     :pier_house => pier_house()
-    else => panic("this row has no scene yet")
   }
 }
 

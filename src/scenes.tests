@@ -1,10 +1,6 @@
 import ./board { Frame }
 import ./helpers { expect_calm, lines_of, text_of }
-import ./islands { Island, Resident }
-
-fn finished_lots() -> List<Lot> {
-  Island.all[..3].flat_map(island => island.lots()) + [islands.knobble]
-}
+import ./islands { Resident }
 
 fn alone(lot: Lot) -> Place { Place { name: lot.islet, lots: [lot] } }
 
@@ -20,7 +16,7 @@ fn frames_of(place: Place, lot: Lot, is_thrown: Bool = true) -> List<Frame> {
 }
 
 test "every frame has the row's sheep and residents, and nobody else is drawn or mentioned" {
-  lot = each(finished_lots())
+  lot = each(Lot.all)
   place = each(alone(lot), with_neighbors(lot))
   for frame in frames_of(place, lot, is_thrown: each(false, true)) {
     text = text_of(frame)
@@ -34,7 +30,7 @@ test "every frame has the row's sheep and residents, and nobody else is drawn or
 }
 
 test "a scene is calm, blames erosion, and ends on one still that has all of its words" {
-  (lot, is_thrown) = (each(finished_lots()), each(false, true))
+  (lot, is_thrown) = (each(Lot.all), each(false, true))
   place = each(alone(lot), with_neighbors(lot))
   frames = frames_of(place, lot, is_thrown)
   for frame in frames { expect_calm("{frame.caption}\n{text_of(frame)}") }
@@ -47,7 +43,7 @@ test "a scene is calm, blames erosion, and ends on one still that has all of its
 }
 
 test "something is always moving, besides the sea" {
-  lot = each(finished_lots())
+  lot = each(Lot.all)
   views = frames_of(alone(lot), lot).map(frame => lines_of(frame)[..=feet].join("\n"))
   for at in 0..views.size - 8 { expect views[at..at + 8].any(view => view != views[at]) }
 }
@@ -65,14 +61,14 @@ test "the ground ends in the sea only where the place does" {
 
 test "each row has a picture of its own, and a new caption once its island has been thrown" {
   var pictures = Set<Text>(), captions = List<Text>()
-  for lot in finished_lots() {
+  for lot in Lot.all {
     (before, after) = (frames_of(alone(lot), lot, false), frames_of(alone(lot), lot, true))
     pictures.add(lines_of(after[0])[3..=feet].join("\n"))
     captions.push(after[0].caption)
     if lot.origin() is some(island) and island != :flatsay { captions.push(before[0].caption) }
   }
 
-  expect pictures.size == finished_lots().size and Set.of(captions).size == captions.size
+  expect pictures.size == 25 and Set.of(captions).size == captions.size
 }
 
 test "the cricketers are only parted if their pitch is" {
