@@ -119,6 +119,22 @@ pub fn Archipelago.places(self) -> List<Place> {
 
 pub fn Archipelago.lots(self) -> List<Lot> { @places().flat_map(place => place.lots) }
 
+// The way out to one of a chain's islets, past those that come before it.
+pub data Route { chain: Chain, at: Size }
+
+pub fn Route.miles(self) -> Int { @chain.mile(@at) }
+
+// Returns none if the lot has never been thrown.
+pub fn Archipelago.route_to(self, lot: Lot) -> Route? {
+  for chain in @chains {
+    if chain.islets.find_where(islet => islet.lots.has(lot)) is some(at) {
+      return Route { chain, at }
+    }
+  }
+
+  none
+}
+
 test "an island that's thrown is no longer whole, and the census doesn't change" {
   var sea = Archipelago.new(20)
   expect sea.whole_islands() == [:bannock, :skillet, :doily]

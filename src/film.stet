@@ -8,13 +8,12 @@ import ./lecturer
 import ./reel { Reel }
 import ./sketches { lot_width }
 import ./skipping { Chain }
-import ./stage { Stage, afloat, thrower_x }
+import ./stage { Stage, afloat, overview_x, thrower_x }
 import ./chalk
 
 const knobble_x = -14
 const launch_x = 28  // Where an island lies before it's thrown.
 const columns_per_mile = 2
-const overview_x = 24  // Mile 0, when the whole chain is in view.
 const held_y = 8
 
 type Film {

@@ -110,6 +110,7 @@ pub fn census(lots: [Lot]) -> Census {
 }
 
 pub fn Census.buildings(self) -> Text {
+  if @half_buildings == 1 { return "½" }
   "{@half_buildings / 2}{if @half_buildings % 2 == 1 { "½" } else { "" }}"
 }
 
@@ -119,4 +120,5 @@ test "every lot starts on exactly one island" {
 }
 
 expect census(Lot.all) == Census { sheep: 38, half_buildings: 36, residents: 29 }
+expect census([:left_pub]).buildings() == "½"
 expect census([:lighthouse, :left_pub]).buildings() == "1½"

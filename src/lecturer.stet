@@ -1,4 +1,6 @@
 // What the lecturer says about it all, facing the class.
+import ./archipelago { Route }
+import ./ferry
 import ./islands { Island, Lot }
 import ./skipping { Chain }
 
@@ -124,6 +126,18 @@ pub fn after_word(turn: Int) -> Text {
     ],
     turn,
   )
+}
+
+pub fn crossing(route: Route) -> Text {
+  passed = List.filled_by(route.at, at => "{route.chain.islet_name(at)}")
+  remark = if passed.is_empty() {
+    "There is nothing to see on the way, so please do not lean over to look at it."
+  } else {
+    "We pass {passed.join(", then ")}. The ferry follows the prevailing wind."
+  }
+
+  minutes = route.miles() * ferry.minutes_per_mile
+  "To {route.chain.islet_name(route.at)}: {route.miles()} miles, {minutes} minutes. {remark}"
 }
 
 pub const roll_call = "Before we finish, the register. Everyone is present. The residents are the same ones we started with, which is put down to the sea air and getting out a lot."

@@ -21,11 +21,7 @@ fn entry(place: Str, contents: Str, count: Census, residents: Str) -> Entry {
     place,
     contents,
     sheep: if count.sheep == 0 { "." } else { "{count.sheep}" },
-    buildings: match count.half_buildings {
-      0 => "."
-      1 => "½"
-      else => count.buildings()
-    },
+    buildings: if count.half_buildings == 0 { "." } else { count.buildings() },
     residents,
   }
 }

@@ -6,6 +6,7 @@ import ./islands { Island, Lot }
 import ./sketches { lot_width }
 
 pub const thrower_x = 13
+pub const overview_x = 24         // Mile 0, when a chain is shown at a column to the mile.
 pub const afloat = waterline - 1  // The row of an island's ground when it's in the sea.
 
 // Columns are counted from the watching giant, and `camera` is the first that's on the board.
