@@ -2,12 +2,14 @@
 import random
 import ./archipelago { Archipelago, OpeningAngle }
 import ./islands { Island }
+import ./names { Word }
 import ./requests { Request, Suggestion }
 import ./skipping { Angle }
+import ./trips { Trip }
 
 pub type Lesson { pub readonly sea: Archipelago, rng: random.Rng }
 
-pub type Outcome = thrown | finished | remark(Text)
+pub type Outcome = thrown | trip(Trip) | finished | remark(Text)
 
 pub fn Lesson.new(seed: Int) -> Lesson {
   claim result.sea.chains.size == 1
@@ -26,10 +28,10 @@ pub fn Lesson.is_over(self) -> Bool {
 }
 
 pub fn Lesson.prompt(self) -> List<Text> {
-  names = @sea.whole_islands().map(island => island.title)
+  titles = @sea.whole_islands().map(island => island.title)
   [
-    "Still to erode: {names.join(", ")}. Any suggestions?",
-    "Type an island and an angle (\"{names[0]} 30\"), Enter to go on, or \"map\" to end.",
+    "Still to erode: {titles.join(", ")}. Any suggestions?",
+    "Type \"{titles[0]} 30\", \"visit NAME\" for a trip, Enter to go on, or \"map\" to end.",
   ]
 }
 
@@ -49,6 +51,14 @@ fn Lesson.follow(edit self, suggestion: Suggestion) -> Outcome {
   :thrown
 }
 
+fn Lesson.visit(self, name: [Word]) -> Outcome {
+  match trips.look_up(@sea, name) {
+    :found(trip) => :trip(trip)
+    :several(places) => :remark("Which one: {places.join(", ")}?")
+    :missing => :remark("That isn't in the register. A place, a building or a resident, please.")
+  }
+}
+
 pub fn Lesson.answer(edit self, request: Request) -> Outcome {
   require not @is_over()
 
@@ -65,6 +75,7 @@ pub fn Lesson.answer(edit self, request: Request) -> Outcome {
 
   match request {
     :throw(suggestion) => @follow(suggestion)
+    :visit(name) => @visit(name)
     :finish => :finished
     :help => :remark(help)
     :knobble => :remark("Knobble is the wrong shape for erosion. It would go straight in.")
@@ -74,7 +85,7 @@ pub fn Lesson.answer(edit self, request: Request) -> Outcome {
   }
 }
 
-const help = "Name an island, an angle from 1 to 89, or both, and nature will do the rest. Islands erode best at about 20°, with the forefinger along the coast."
+const help = "Name an island, an angle from 1 to 89, or both, and nature will do the rest. Islands erode best at about 20°, with the forefinger along the coast. For a field trip, type \"visit\" or \"where is\", and a place, a building or a resident."
 
 spec fn can_follow(sea: Archipelago, suggestion: Suggestion) -> Bool {
   every chain in sea.chains { suggestion.island != chain.island }

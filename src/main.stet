@@ -10,6 +10,7 @@ import ./lesson { Lesson }
 import ./register
 import ./requests
 import ./screen { Preferences, Screen, Window }
+import ./trip_film
 
 // A geography lesson on how the islands formed. It was gradual erosion.
 data Options {
@@ -33,6 +34,7 @@ fn ask(edit lesson: Lesson, edit keyboard: Keyboard, output: Screen) -> Bool {
     typed = keyboard.next_line() else ""
     match lesson.answer(requests.parse(typed)) {
       :thrown => return true
+      :trip(trip) => output.play_aside(trip_film.frames(lesson.sea, trip), edit keyboard)
       :finished => return false
       :remark(remark) => output.say(remark)
     }

@@ -1,5 +1,6 @@
-// Reads a line from the class, such as "bannock 30" or "throw Doily at 12°, please".
+// Reads a line from the class, such as "bannock 30", "throw Doily at 12°, please" or "visit Morag".
 import ./islands { Island }
+import ./names { Word }
 import ./skipping { Angle }
 
 // What's left out is up to the giants.
@@ -7,6 +8,7 @@ pub data Suggestion { island: Island? = none, angle: Angle? = none }
 
 pub type Request =
   | throw(Suggestion)
+  | visit(name: List<Word>)
   | finish
   | help
   | knobble  // It can't be thrown.
@@ -52,7 +54,21 @@ fn island_named(word: Str) -> Island? {
   Island.all.first_where(island => stands_for(word, island.name))
 }
 
+// Returns none unless the line begins with the words for a trip.
+fn parse_visit(line: Str) -> Request? {
+  words = names.words_in(line)
+  name = match words.first_items(2).map(word => word.letters) {
+    ["visit" | "wheres", ..] => words[1..]
+    ["where", "is" | "s" | "are"] => words[2..]
+    else => return none
+  }
+
+  if name.any(word => word.letters is "giant" | "giants") { :giants } else { :visit(name) }
+}
+
 pub fn parse(line: Str) -> Request {
+  if parse_visit(line) is some(request) { return request }
+
   said = words_of(line)
   words = key_words(said)
 

@@ -109,3 +109,33 @@ test "nothing else may be joined to a number, and a unit may be joined to nothin
   expect parse(each("20d", "20degs", "20degdeg", "deg20", "2deg0", "doily20deg")) == :bad_angle
   expect parse(each("doilydeg", "ddeg 20", "godeg", "degdeg 20")) == :unclear
 }
+
+fn name_in(line: Str) -> Text? {
+  :visit(name) = parse(line) else return none
+  name.map(word => word.letters).join(" ")
+}
+
+const trip_words: List<Text> = [
+  "visit", "where is", "where's", "where are", "Where’s", "wheres", "Please, VISIT:", "where, is",
+]
+
+test "each way of asking for a trip is read, with the name that follows" {
+  asking = each(trip_words)
+  expect name_in("{asking} the Left Pub, please?") == "left pub"
+  expect name_in("{asking} knobble") == "knobble" and name_in("{asking} map") == "map"
+  expect name_in(asking) == ""
+}
+
+test "a line that asks for a trip never throws or ends the lesson" (rest: Text) {
+  expect parse("{each(trip_words)} {each("", "doily 20", "go")} {rest}") is :visit(_) | :giants
+}
+
+test "a trip to the giants gets the usual answer" {
+  mention = each("the giants", "a GIANT?", "(giants)", "the giant's island", "morag,giants")
+  expect parse("{each(trip_words)} {mention}") == :giants
+}
+
+test "the words for a trip only count whole, and at the start of a line" {
+  expect parse(each("where", "where mother", "visitor", "vis morag", "doily visit", "go visit"))
+    == :unclear
+}

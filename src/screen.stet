@@ -13,7 +13,13 @@ const looking_time = 4s  // For a still, whose picture and caption both arrive u
 
 pub data Preferences { stills: Bool, color: Bool, pause_percent: Size }
 
-pub type Screen { slate: Board, palette: ColorSupport, may_animate: Bool, pause_percent: Size }
+pub type Screen {
+  seed: Int,
+  slate: Board,
+  palette: ColorSupport,
+  may_animate: Bool,
+  pause_percent: Size,
+}
 
 pub data Window { columns: Int, rows: Int }
 
@@ -28,6 +34,7 @@ pub fn Window.is_too_narrow(self) -> Bool { @columns < board.full_width }
 pub fn Screen.new(preferences: Preferences, seed: Int) -> Screen {
   found = terminal.palette(:output)
   Screen {
+    seed,
     slate: Board.new(seed),
     palette: if preferences.color and found is :plain | :no_color { :ansi256 } else { found },
     may_animate: found != :plain and not preferences.stills,
@@ -69,6 +76,12 @@ pub fn Screen.play(edit self, frames: [Frame], edit keyboard: Keyboard) {
 
     is_overwriting = is_animated
   }
+}
+
+// Plays a film on a board of its own, so that the next throw's smears are as they would have been.
+pub fn Screen.play_aside(self, frames: [Frame], edit keyboard: Keyboard) {
+  var aside = Screen { ..self, slate: Board.new(@seed) }
+  aside.play(frames, edit keyboard)
 }
 
 // Writes up a page a line at a time, on a board that has been washed for once.
