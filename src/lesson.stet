@@ -28,6 +28,10 @@ pub fn Lesson.is_over(self) -> Bool {
 }
 
 pub fn Lesson.prompt(self) -> List<Text> {
+  if @is_over() {
+    return ["Nothing is left to erode. Type \"visit\" and a name, or Enter for the map."]
+  }
+
   titles = @sea.whole_islands().map(island => island.title)
   [
     "Still to erode: {titles.join(", ")}. Any suggestions?",
@@ -36,7 +40,13 @@ pub fn Lesson.prompt(self) -> List<Text> {
 }
 
 fn Lesson.follow(edit self, suggestion: Suggestion) -> Outcome {
-  require not @is_over()
+  if @is_over() {
+    return if suggestion == Suggestion {} {
+      :finished
+    } else {
+      :remark("There is nothing left to erode.")
+    }
+  }
 
   if suggestion.island is some(named) and not @sea.is_whole(named) {
     return :remark("{named.title} has been eroded already. It doesn't grow back.")
@@ -60,8 +70,6 @@ fn Lesson.visit(self, name: [Word]) -> Outcome {
 }
 
 pub fn Lesson.answer(edit self, request: Request) -> Outcome {
-  require not @is_over()
-
   // A suggestion is followed exactly when its island is still there to throw.
   claim (result is :thrown) == (request is :throw(suggestion) and can_follow(old @sea, suggestion))
   claim if result is :thrown {
@@ -70,8 +78,9 @@ pub fn Lesson.answer(edit self, request: Request) -> Outcome {
     @sea.chains == (old @sea).chains
   }
 
-  // Only asking for the map ends the lesson early.
-  claim (result is :finished) == (request is :finish)
+  // Only asking for the map ends the lesson early. Once nothing is left to throw, so does Enter.
+  claim (result is :finished)
+    == (request is :finish or (request == :throw(Suggestion {}) and (old self).is_over()))
 
   match request {
     :throw(suggestion) => @follow(suggestion)
@@ -88,7 +97,10 @@ pub fn Lesson.answer(edit self, request: Request) -> Outcome {
 const help = "Name an island, an angle from 1 to 89, or both, and nature will do the rest. Islands erode best at about 20°, with the forefinger along the coast. For a field trip, type \"visit\" or \"where is\", and a place, a building or a resident."
 
 spec fn can_follow(sea: Archipelago, suggestion: Suggestion) -> Bool {
-  every chain in sea.chains { suggestion.island != chain.island }
+  any island: Island {
+    (suggestion.island is none or suggestion.island == island)
+      and every chain in sea.chains { chain.island != island }
+  }
 }
 
 spec fn adds_throw(before: Archipelago, after: Archipelago, suggestion: Suggestion) -> Bool {

@@ -24,13 +24,13 @@ Options is cli.Cli { seed as "--seed N", pauses as "--pauses PERCENT" }
 
 // Asks until something has been thrown, and returns false if it's time for the map instead.
 fn ask(edit lesson: Lesson, edit keyboard: Keyboard, output: Screen) -> Bool {
-  claim if succeeds and not result { lesson.is_over() or last Lesson.answer returned :finished }
+  claim if succeeds and not result { last Lesson.answer returned :finished }
   claim if succeeds and result { last Lesson.answer returned :thrown }
 
-  while not lesson.is_over() {
+  loop {
     for line in lesson.prompt() { output.say(line) }
 
-    // Once the input has ended, nobody has anything to suggest, and the lesson continues.
+    // Once the input has ended, nobody has anything to suggest, and the lesson runs to its end.
     typed = keyboard.next_line() else ""
     match lesson.answer(requests.parse(typed)) {
       :thrown => return true
@@ -39,8 +39,6 @@ fn ask(edit lesson: Lesson, edit keyboard: Keyboard, output: Screen) -> Bool {
       :remark(remark) => output.say(remark)
     }
   }
-
-  false
 }
 
 // Waits for the page to be turned, and returns false if the rest should follow without waiting.

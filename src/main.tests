@@ -172,8 +172,58 @@ test "the closing pages are dated a century for each throw" with scenarios {
   expect printed.contains("TODAY · Year {count}00 ")
 }
 
-test "there's no prompt after the fourth throw" with scenarios {
-  expect transcript("\n\n\n\n").count("Any suggestions?") == 3
+const last_prompt = "Nothing is left to erode. Type \"visit\" and a name, or Enter for the map.\n"
+
+test "after the fourth throw, the prompt is for a trip or the map" with scenarios {
+  printed = transcript("\n\n\n\n")
+  expect printed.count("Any suggestions?") == 3 and printed.count(last_prompt) == 1
+  expect printed.contains("╝\n{last_prompt}╔═ THE REGISTER")
+}
+
+test "at the last prompt, Enter, a word for it or the map, or the end of the input closes the lesson"
+    with scenarios {
+  line = each("\n", "go on\n", "Next, please.\n", "map\n", "q\n")
+  expect transcript("{three_throws}{line}visit morag\n") == transcript(three_throws)
+}
+
+test "at the last prompt, a suggestion is too late, and other lines get their usual answers"
+    with scenarios {
+  (line, remark) = each(
+    ("30", "There is nothing left to erode."),
+    ("doily", "There is nothing left to erode."),
+    ("throw flatsay at 20", "There is nothing left to erode."),
+    ("knobble", "Knobble is the wrong shape for erosion. It would go straight in."),
+    ("doily 90", "Erosion takes place at a whole number of degrees, from 1 to 89."),
+    ("giants", "Sea stacks. We have been over this."),
+    ("xyzzy", "That isn't on the syllabus. One island, one angle, or both, please."),
+    ("visit atlantis", not_registered),
+  )
+  expect transcript("{three_throws}{line}\n")
+    == transcript(three_throws).replace(last_prompt, "{last_prompt}{remark}\n{last_prompt}")
+}
+
+test "the last chain can be visited, and the ending is the same" with scenarios {
+  printed = transcript("{three_throws}30\ndoily\nvisit the bakery\n{each("\n", "")}", seed: 7)
+  expect printed.count("There is nothing left to erode.") == 2 and printed.count(last_prompt) == 4
+  [crossing, scene] = trip_boards(printed) else panic("there should be two boards")
+  expect caption_of(crossing).starts_with("To The Crumb: 25 miles, 150 minutes.")
+  expect scene.starts_with("FIELD TRIP · Year 400 ") and residents_on(scene) == ["Mrs Bapp"]
+  expect lesson_boards(printed) == lesson_boards(transcript(three_throws, seed: 7))
+}
+
+test "on a terminal, the last prompt waits, even if Enter was pressed during the throw"
+    with scenarios {
+  scenarios.run(main, autostart: false, () => {
+    lesson = start_lesson(24, "--stills")
+    lesson.type_text(three_throws)
+    while not lesson.stdout().contains("Fig. 4") { expect lesson.wait_for_exit(5s) is none }
+    expect lesson.wait_for_exit(1s) is none
+    lesson.type_text("\n")
+    expect lesson.wait_for_exit(1h) is none and lesson.stdout().ends_with(last_prompt)
+
+    lesson.type_text("\n")
+    expect turn_pages(lesson, 24)[0].contains("THE REGISTER")
+  })
 }
 
 test "what was typed is never printed back" with scenarios {
@@ -402,6 +452,7 @@ test "a lesson starts just when its lines fit the window, and --help always work
 
 const page_prompt = "Enter to turn the page."
 const three_throws = "skillet 80\ndoily 20\nbannock 20\n"
+const whole_lesson = "{three_throws}map\n"
 
 fn start_lesson(rows: Int, mode: Str = "--stills --pauses 0") -> HostProcess {
   lesson = start_command("NO_COLOR=1 --seed=7 {mode}", has_terminal: true)
@@ -443,7 +494,7 @@ fn picture_of(page: Str) -> List<Text> {
 test "at 80 by 24, the whole ending can be read without scrolling back" with scenarios {
   scenarios.run(main, autostart: false, () => {
     lesson = start_lesson(24)
-    lesson.type_text(three_throws)
+    lesson.type_text(whole_lesson)
     pages = turn_pages(lesson, 24)
 
     roll = pages.filter(page => page.contains("THE REGISTER"))
@@ -501,10 +552,10 @@ test "in any window, all that a pipe gets of the ending is in view once" (
 }
 
 test "at 80 by 50, the register and the map are a page each, as a pipe gets them" with scenarios {
-  expected = piped_ending(three_throws)
+  expected = piped_ending(whole_lesson)
   scenarios.run(main, autostart: false, () => {
     lesson = start_lesson(50)
-    lesson.type_text(three_throws)
+    lesson.type_text(whole_lesson)
     expect turn_pages(lesson, 50) == expected and lesson.stdout().count(page_prompt) == 1
   })
 }
@@ -564,15 +615,20 @@ test "at a page, a word for the map or the end of the input writes all the rest"
 
 test "if the input ends before a page's prompt, the pages follow without one" with scenarios {
   set_time_limit(120s)
-  moment = each("Good morning.", "Any suggestions?", "THE REGISTER")
+  (typed, moment) = each(
+    (three_throws, "Good morning."),
+    (three_throws, "Any suggestions?"),
+    (three_throws, last_prompt),
+    (whole_lesson, "THE REGISTER"),
+  )
   scenarios.run(main, autostart: false, () => {
     lesson = start_lesson(24, "--stills --pauses 20")
-    lesson.type_text(three_throws)
+    lesson.type_text(typed)
     while not lesson.stdout().contains(moment) { expect lesson.wait_for_exit(300ms) is none }
     lesson.close_input()
 
     expect lesson.wait_for_exit(1h) == 0 and not lesson.stdout().contains(page_prompt)
-    expect ending_of(lesson) == all_pages(three_throws)
+    expect ending_of(lesson) == all_pages(whole_lesson)
   })
 }
 
@@ -610,11 +666,11 @@ test "the ending is whole if the input or the output is piped, or the window has
 }
 
 test "each page fits the window as it is by then" with scenarios {
-  expected = facts_on(piped_ending(three_throws))
+  expected = facts_on(piped_ending(whole_lesson))
   (before, after) = each((50, 24), (24, 50))
   scenarios.run(main, autostart: false, () => {
     lesson = start_lesson(before)
-    lesson.type_text(three_throws)
+    lesson.type_text(whole_lesson)
     expect lesson.wait_for_exit(1h) is none
     first = page_in_view(lesson, before)
 
