@@ -126,6 +126,15 @@ pub fn Route.miles(self) -> Int { @chain.mile(@at) }
 
 // Returns none if the lot has never been thrown.
 pub fn Archipelago.route_to(self, lot: Lot) -> Route? {
+  claim match result {
+    some(route) => @chains.has(route.chain)
+      and route.at < route.chain.islets.size
+      and route.chain.islets[route.at].lots.has(lot)
+    none => every chain in @chains {
+      every islet in chain.islets { not islet.lots.has(lot) }
+    }
+  }
+
   for chain in @chains {
     if chain.islets.find_where(islet => islet.lots.has(lot)) is some(at) {
       return Route { chain, at }

@@ -78,6 +78,9 @@ pub fn Lesson.answer(edit self, request: Request) -> Outcome {
     @sea.chains == (old @sea).chains
   }
 
+  // Asking for a trip changes nothing, not even what the giants will choose.
+  claim if request is :visit(_) { identical(self, old self) }
+
   // Only asking for the map ends the lesson early. Once nothing is left to throw, so does Enter.
   claim (result is :finished)
     == (request is :finish or (request == :throw(Suggestion {}) and (old self).is_over()))

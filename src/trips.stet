@@ -15,7 +15,22 @@ fn row_matches(name: [Word], place: Place, lot: Lot) -> Bool {
     or (lot.origin() is some(island) and appears_in(name, island.title))
 }
 
+spec fn has_match(name: [Word], place: Place) -> Bool {
+  place.lots.any(lot => row_matches(name, place, lot))
+}
+
 pub fn look_up(sea: Archipelago, name: [Word]) -> Lookup {
+  // A trip is to one of the register's places, and shows the rows there that match, in order.
+  claim if result is :found(trip) {
+    sea.places().has(trip.place)
+      and not trip.lots.is_empty()
+      and trip.lots == trip.place.lots.filter(lot => row_matches(name, trip.place, lot))
+  }
+
+  // There's a trip just when the name is at one place.
+  claim (result is :found(_)) == (sea.places().count(place => has_match(name, place)) == 1)
+  claim (result is :missing) == (sea.places().count(place => has_match(name, place)) == 0)
+
   places = sea.places().filter(place => place.lots.any(lot => row_matches(name, place, lot)))
   match places {
     [] => :missing
