@@ -64,11 +64,18 @@ printed = re.sub(
     r"Type an island and an angle (\1),",
     printed,
 )
-printed = printed.replace('Nothing is left to erode. Type "visit" and a name, or Enter for the map.\n', "")
+last_prompt = 'Nothing is left to erode. Type "visit" and a name, or Enter for the map.\n'
+printed = printed.replace(last_prompt, "")
 assert hashlib.sha256(printed.encode()).hexdigest().startswith("6b76304decd918c19c47bfef01df1716")
 
 # A very long line is only another thing that isn't on the syllabus.
 assert "syllabus" in lesson("erosion " * 1_000_000 + "\nmap\n", seed=1)
+for name in ["erosion " * 1_000_000, "o-" * 4_000_000]:
+    assert "That isn't in the register." in lesson(f"visit {name}\nmap\n", seed=1)
+
+# A trip can be repeated any number of times, and is the same each time.
+trips = lesson("visit bannock\n" * 200 + "map\n", seed=1).split("Any suggestions?")[1:-1]
+assert len(trips) == 200 and len(set(trips)) == 1 and trips[0].count("FIELD TRIP") == 6
 
 # Input that can't be read, here a folder, ends the lesson with 1 and without a map.
 folder = os.open(".", os.O_RDONLY)
