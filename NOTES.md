@@ -1,8 +1,12 @@
 # Notes
 
 ## Open questions
-- After `Which one: …, Bannock, Skillet, Doily, Knobble?` the usual prompt returns, so answering with
-  just `Bannock` throws it. The answer has to be `visit Bannock`. Should a bare name count there?
+- `--flatsay` takes only 15° to 32°. At any other angle Flatsay leaves three islets or fewer, so the
+  pub lands whole, which rule 4 forbids. Should there be a lesson, and an ending, with a whole pub?
+- First letters that fit two listed names aren't an answer to `Which one`, so they're read as usual,
+  and may throw. After `where are the sheep`, `s` throws Skillet if Second Post is listed too, and
+  visits it if not. The list depends on Flatsay's angle, so there the same line can be a throw at one
+  angle and a trip at another. Should such letters get the question again?
 
 ## What must always hold
 1. No sheep, building or resident is ever lost or counted twice, whatever is thrown and however.
@@ -21,6 +25,9 @@
 10. Trips change nothing. With the same seed and suggestions, the throws, register, map and timetable
     are the same, whatever trips come between. A line that asks for a trip never throws.
 11. Nobody on a trip is surprised, and the giants say nothing during one.
+12. A lesson that's given with `--flatsay` throws Flatsay at that angle, and the giants' other choices
+    are as they would have been without it.
+13. An answer to `Which one` never throws.
 
 ## Other rules
 - Frames are whole lines. The program never reads single keys or takes over the screen.
@@ -28,6 +35,8 @@
   under 4 miles, all that's still aboard settles as one islet, named after its first lot.
 - An island that lands without a bounce keeps its own name.
 - Left to themselves, the giants throw Flatsay at 18° to 25°, and the others at 12° to 34°.
+- `--flatsay` takes a whole number from 15 to 32, with no unit. Any other value, or none, is a wrong
+  option, and the message gives that range.
 - Knobble is too pointed to throw, and an islet can't be thrown again.
 - The prompt waits for as long as it takes, and returns after a remark or a trip.
 - There's a prompt after the fourth throw too. Enter, `map`, a word that counts as either, or the end
@@ -67,12 +76,14 @@
 - A name is looked for in one thing at a time, so "Morag Dougal" finds nothing. Punctuation and "the"
   are ignored in the register too. A mark that's typed may stand for a space or for nothing, so
   "Dr.Rendall" and "light-house" are both found.
+- An answer to `Which one` is read from the start of a listed name, so `pub` isn't one for Left Pub.
+  It wins over any other reading of the line, so `do` visits Doily if that's listed.
 - A trip's crossing shows and names the chain's nearer islets, and none beyond. Knobble and unthrown
   islands have no crossing, and a thrown island has one even if it's in one piece.
 - Each of the 25 rows has its own scene, with its building or pitch, an `@` for each of its sheep, its
   residents by name, and nobody else. The ground ends in the sea only where the place does.
 - A scene's caption blames erosion, and changes once its island has been thrown. The cricketers are
-  only parted if their pitch is.
+  only parted if their pitch is. Miss Pym's post goes next door by hand if she shares Right Pub.
 - Every board of a trip has `FIELD TRIP` and the register's year on its top rail, and counts the whole
   place on its bottom rail. One resident, one building and half a building take the singular.
 - A trip starts on a washed board, and leaves no smears on the next throw. A scene's still has no
