@@ -3,7 +3,7 @@ import ./islands { Island, Lot }
 import ./skipping { Angle, Chain }
 
 // The angles at which Flatsay bounces often enough to part the pub.
-pub type OpeningAngle = Int where 18 <= it <= 25
+pub type OpeningAngle = Int where 15 <= it <= 32
 
 // Where the halves of the pub come in the first chain.
 pub const left_pub_at = 2
@@ -14,8 +14,8 @@ pub type Archipelago { pub readonly chains: List<Chain> }
   claim every island: Island { @chains.count(chain => chain.island == island) <= 1 }
   // The halves of the pub are on neighboring islets, from the first throw to the end.
   claim @chains.size >= 1 and parts_the_pub(@chains[0])
-  // The first throw is always Flatsay, at one of the giants' own angles.
-  claim @chains[0].island == :flatsay and 18 <= @chains[0].angle <= 25
+  // The first throw is always Flatsay.
+  claim @chains[0].island == :flatsay
 
 spec fn parts_the_pub(chain: Chain) -> Bool {
   chain.islets.size > right_pub_at
@@ -25,6 +25,8 @@ spec fn parts_the_pub(chain: Chain) -> Bool {
 
 // Every lesson opens with Flatsay, so that there's a ferry to run however early it ends.
 pub fn Archipelago.new(angle: OpeningAngle) -> Archipelago {
+  claim result.chains.size == 1 and result.chains[0].angle == angle
+
   Archipelago { chains: [skipping.throw(:flatsay, angle)] }
 }
 
@@ -150,4 +152,11 @@ test "an island that's thrown is no longer whole, and the census doesn't change"
   sea.throw(:skillet, each(1, 20, 89))
   expect sea.whole_islands() == [:bannock, :doily]
   expect islands.census(sea.lots()) == islands.census(Lot.all)
+}
+
+test "a lesson can open at just the angles that part the pub" {
+  angle: Angle = each(1..=89)
+  islets = skipping.throw(:flatsay, angle).islets
+  is_pub_whole = islets.any(islet => islet.lots.has(:left_pub) and islet.lots.has(:right_pub))
+  expect (OpeningAngle.of(angle) is none) == is_pub_whole
 }

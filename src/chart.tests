@@ -95,7 +95,7 @@ test "however the lesson ends, the map has each throw's angle and islets, and no
 
 test "the timetable links the halves of the pub, as far apart as they are on the map" {
   set_time_limit(120s)
-  for sea in endings(each(16..24)) {
+  for sea in endings(each(15..=32)) {
     lines = lines_of(frame(sea))
     left = islet_on(lines, row_with(lines, "▒ Left Pub")) else panic("no left half")
     right = islet_on(lines, row_with(lines, "▒ Right Pub")) else panic("no right half")

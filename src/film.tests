@@ -44,7 +44,7 @@ test "every caption of every throw fits beside the lecturer" {
   set_time_limit(120s)
   island = each(islands.Island.all[1..])
   for angle in 1..=89 {
-    var sea = Archipelago.new(18 + angle % 8)
+    var sea = Archipelago.new(15 + angle % 18)
     sea.throw(island, angle)
     for frame in latest_throw(sea, seed: angle) {
       expect board.caption_lines(frame.caption).size <= board.caption_height
@@ -53,7 +53,7 @@ test "every caption of every throw fits beside the lecturer" {
 }
 
 test "the opening and closing captions fit too" {
-  frames = latest_throw(Archipelago.new(each(18..=25)), seed: each(0..4))
+  frames = latest_throw(Archipelago.new(each(15..=32)), seed: each(0..4))
   for caption in frames.map(frame => frame.caption) + [lecturer.roll_call, lecturer.farewell] {
     expect board.caption_lines(caption).size <= board.caption_height
   }
@@ -69,10 +69,10 @@ test "every sheep on a thrown island is drawn after each bounce" {
 // A sea for each throw that can be filmed: every island at every angle, in centuries that vary.
 fn every_throw() -> List<Archipelago> {
   var seas = List<Archipelago>()
-  for angle in 18..=25 { seas.push(Archipelago.new(angle)) }
+  for angle in 15..=32 { seas.push(Archipelago.new(angle)) }
   for island in Island.all[1..] {
     for angle in 1..=89 {
-      var sea = Archipelago.new(18 + angle % 8)
+      var sea = Archipelago.new(15 + angle % 18)
       others = sea.whole_islands().filter(other => other != island)
       for other in others[..angle % 3] { sea.throw(other, 90 - angle) }
       sea.throw(island, angle)

@@ -113,7 +113,7 @@ fn right_pub() -> Scene {
   }
 }
 
-fn post_office() -> Scene {
+fn post_office(place: Place) -> Scene {
   office = `
        __________________
       /                  \
@@ -133,7 +133,11 @@ fn post_office() -> Scene {
     ],
     columns: [40],
     script: Script {
-      line: "Next door, by sea. Next door, by sea.",
+      line: if place.lots.has(:right_pub) {
+        "Next door, by hand. The bar, by sea."
+      } else {
+        "Next door, by sea. Next door, by sea."
+      },
       reply: "That one came airmail with me.",
       caption: "Erosion has delivered the post office, on time and the right way up. Miss Pym has charged it for the excess weight.",
     },

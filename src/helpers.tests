@@ -21,9 +21,9 @@ pub fn cells(line: Str) -> List<Text> {
 }
 
 // Every way that a lesson can end if the class always asks for this angle: the islands in any
-// order, and any number of them. Eight angles in a row also cover Flatsay's eight.
+// order, and any number of them. Eighteen angles in a row also cover all of Flatsay's.
 pub fn endings(angle: Angle) -> List<Archipelago> {
-  var seas: List<Archipelago> = [Archipelago.new(18 + angle % 8)], at = 0
+  var seas: List<Archipelago> = [Archipelago.new(15 + angle % 18)], at = 0
   while at < seas.size {
     for island in seas[at].whole_islands() {
       var sea = copy seas[at]

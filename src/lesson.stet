@@ -12,7 +12,7 @@ pub type Lesson { pub readonly sea: Archipelago, rng: random.Rng }
 pub type Outcome = thrown | trip(Trip) | finished | remark(Text)
 
 pub fn Lesson.new(seed: Int) -> Lesson {
-  claim result.sea.chains.size == 1
+  claim result.sea.chains.size == 1 and 18 <= result.sea.chains[0].angle <= 25
 
   var rng = random.new(seed)
   angle: OpeningAngle = rng.between(18, 25)

@@ -39,7 +39,7 @@ fn scene_of(place: Place, lot: Lot, is_thrown: Bool) -> Scene {
     :eleven_sheep => eleven_sheep()
     :left_pub => left_pub()
     :right_pub => right_pub()
-    :post_office => post_office()
+    :post_office => post_office(place)
     :cottage => cottage()
     :windmill => windmill(is_thrown)
     :bakery => bakery(is_thrown)

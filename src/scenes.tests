@@ -79,3 +79,13 @@ test "the cricketers are only parted if their pitch is" {
   expect not before[0].caption.contains("part") and not moved[0].caption.contains("part")
   expect frames_of(alone(lot), lot)[0].caption.contains("parted")
 }
+
+test "the post only goes next door by sea if the pub has been left behind" {
+  (lots, words) = each<(List<Lot>, Str)>(
+    ([:post_office], "Next door, by sea."),
+    ([:post_office, :cottage], "Next door, by sea."),
+    ([:right_pub, :post_office, :cottage], "Next door, by hand. The bar, by sea."),
+  )
+  frames = frames_of(Place { name: "", lots }, :post_office)
+  expect frames.all(frame => text_of(frame).contains(words))
+}

@@ -13,9 +13,9 @@ fn trip_to(sea: Archipelago, name: Str) -> List<Frame> {
 
 fn stills_of(film: [Frame]) -> List<Frame> { film.filter(frame => frame.is_still) }
 
-// Every island at this angle, with some still unthrown. Eight angles in a row cover Flatsay's.
+// Every island at this angle, with some still unthrown. Eighteen angles in a row cover Flatsay's.
 fn sea_at(angle: skipping.Angle, throws: Size) -> Archipelago {
-  var sea = Archipelago.new(18 + angle % 8)
+  var sea = Archipelago.new(15 + angle % 18)
   for at in 0..throws { sea.throw(Island.all[1 + (angle + at) % 3], angle) }
   sea
 }
@@ -43,11 +43,11 @@ fn residents_in(row: [Text]) -> List<Text> {
 fn rail_for(rows: [List<Text>]) -> Text {
   sheep = rows.sum(row => number(row[2]))
   people = rows.sum(row => residents_in(row).size)
+  whole = rows.filter(row => row[3] != "½").sum(row => number(row[3]))
   (here, away) = if rows[0][3] == "½" {
-    ("½ building", "17½")
+    (if whole == 0 { "½ building" } else { "{whole}½ buildings" }, "{17 - whole}½")
   } else {
-    buildings = rows.sum(row => number(row[3]))
-    (buildings.with_noun("building"), "{18 - buildings}")
+    (whole.with_noun("building"), "{18 - whole}")
   }
 
   "{rows[0][0]}: {sheep} sheep, {here}, {people} resident{if people == 1 { "" } else { "s" }} · Elsewhere: {38 - sheep}, {away}, {29 - people}"
@@ -121,7 +121,7 @@ test "a crossing passes the nearer islets in order, and the giants keep quiet" {
 
 test "a trip to one row takes 30 seconds at most, with animation or without" {
   set_time_limit(120s)
-  sea = sea_at(each(1, 18, 20, 23, 45), throws: each(0, 3))
+  sea = sea_at(each(1..=45), throws: each(0, 3))
   for lot in Lot.all {
     film = trip_to(sea, lot.contents)
     expect film.sum(frame => frame.hold.ms()) <= 29_000

@@ -39,7 +39,7 @@ test "a name is looked for in one thing at a time" {
 
 test "however the lesson has gone, all that the register names is found on its own row" {
   set_time_limit(120s)
-  for sea in endings(each(1, 10, 20, 30, 35, 45, 80, 88)) {
+  for sea in endings(each(1, 10, 20, 23, 30, 35, 45, 80, 88)) {
     var place = ""
     for at, line in lines_of(register.frame(sea))[1..=Lot.all.size] {
       (lot, row) = (Lot.all[at], cells(line))
