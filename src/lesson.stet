@@ -11,12 +11,17 @@ pub type Lesson { pub readonly sea: Archipelago, rng: random.Rng }
 
 pub type Outcome = thrown | trip(Trip) | finished | remark(Text)
 
-pub fn Lesson.new(seed: Int) -> Lesson {
-  claim result.sea.chains.size == 1 and 18 <= result.sea.chains[0].angle <= 25
+pub fn Lesson.new(seed: Int, flatsay: OpeningAngle? = none) -> Lesson {
+  claim result.sea.chains.size == 1
+  claim match flatsay {
+    some(angle) => result.sea.chains[0].angle == angle
+    none => 18 <= result.sea.chains[0].angle <= 25
+  }
 
+  // The giants pick an angle even if it isn't used, so that their later choices stay the same.
   var rng = random.new(seed)
-  angle: OpeningAngle = rng.between(18, 25)
-  Lesson { sea: Archipelago.new(angle), rng }
+  their_angle: OpeningAngle = rng.between(18, 25)
+  Lesson { sea: Archipelago.new(flatsay else their_angle), rng }
 }
 
 pub fn Lesson.is_over(self) -> Bool {

@@ -1,7 +1,7 @@
 // Gives the lesson: shows each throw, and asks the class for a suggestion before the next.
 import cli
 import io
-import ./archipelago { Archipelago }
+import ./archipelago { Archipelago, OpeningAngle }
 import ./board
 import ./chart
 import ./film
@@ -14,13 +14,19 @@ import ./trip_film
 
 // A geography lesson on how the islands formed. It was gradual erosion.
 data Options {
-  seed: Int?,          // give the same lesson again
-  pauses: Size = 100,  // how long the pauses are, as a percentage
-  stills: Bool,        // print the main frames one below another, and don't animate
-  color: Bool,         // use color even in a pipe
+  seed: Int?,              // give the same lesson again
+  flatsay: OpeningAngle?,  // throw Flatsay this many degrees above the water
+  pauses: Size = 100,      // how long the pauses are, as a percentage
+  stills: Bool,            // print the main frames one below another, and don't animate
+  color: Bool,             // use color even in a pipe
 }
 
-Options is cli.Cli { seed as "--seed N", pauses as "--pauses PERCENT" }
+Options is cli.Cli {
+  seed as "--seed N", flatsay as "--flatsay ANGLE", pauses as "--pauses PERCENT"
+}
+
+const flatsay_wanted: LogLine =
+  "--flatsay takes a whole number of degrees from 15 to 32, so that the pub is parted"
 
 // Asks until something has been thrown, and returns false if it's time for the map instead.
 fn ask(edit lesson: Lesson, edit keyboard: Keyboard, output: Screen) -> Bool {
@@ -62,12 +68,13 @@ fn close_in_pages(sea: Archipelago, first_window: Window, edit keyboard: Keyboar
   }
 }
 
-fn teach(seed: Int, preferences: Preferences) {
+fn teach(seed: Int, flatsay: OpeningAngle?, preferences: Preferences) {
   // The closing pages don't come while the class still has a turn.
   claim before Screen.write_up(_, _) { last ask returned false }
   claim before close_in_pages(_, _, _, _) { last ask returned false }
 
-  var lesson = Lesson.new(seed), output = Screen.new(preferences, seed), keyboard = Keyboard.new()
+  var lesson = Lesson.new(seed, flatsay)
+  var output = Screen.new(preferences, seed), keyboard = Keyboard.new()
   loop {
     output.play(film.latest_throw(lesson.sea, seed), edit keyboard)
     if not ask(edit lesson, edit keyboard, output) { break }
@@ -83,7 +90,12 @@ fn teach(seed: Int, preferences: Preferences) {
 }
 
 fn main() -> u8 {
-  options = cli.read<Options>("islands") catch e { return cli.report(e) }
+  options = cli.read<Options>("islands") catch e {
+    return cli.report(
+      if e.name == "--flatsay" { cli.invalid("islands", flatsay_wanted) } else { e }
+    )
+  }
+
   if screen.window() is some(window) and window.is_too_narrow() {
     return io.report(
       2,
@@ -97,7 +109,7 @@ fn main() -> u8 {
     pause_percent: options.pauses,
   }
 
-  teach(options.seed else Random.below(10_000), preferences) catch e {
+  teach(options.seed else Random.below(10_000), options.flatsay, preferences) catch e {
     return io.report(1, "islands: {e}")
   }
 

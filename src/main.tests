@@ -1,12 +1,14 @@
 // These tests run the whole program, and look only at what it prints.
 import server/scenarios { HostProcess, run_command, start_command }
+import ./archipelago { OpeningAngle }
+import ./helpers
 import ./islands { Island, Lot, Resident }
 import ./skipping { Angle }
 
-fn transcript(input: [u8], seed: Int = 1) -> Text {
+fn transcript(input: [u8], seed: Int = 1, options: Str = "") -> Text {
   var printed = ""
   scenarios.run(main, autostart: false, () => {
-    run = run_command("--seed={seed}", input: input)
+    run = run_command("--seed={seed} {options}", input: input)
     expect run.exit_code == 0 and run.stderr == ""
     printed = run.stdout
   })
@@ -834,5 +836,74 @@ test "a line that's typed during a trip answers the next prompt" with scenarios 
     lesson.type_text("\nvisit knobble\ndoily 33\n")
     expect lesson.wait_for_exit(1h) is none
     expect trip_boards(lesson.stdout()).size == 3 and throws(lesson.stdout())[1..] == ["Doily 33"]
+  })
+}
+
+test "at --flatsay 20, the captions, the map and the timetable follow that throw" with scenarios {
+  printed = transcript("map\n", seed: 7, options: "--flatsay 20")
+  (opening, some(_)) = printed.cut_text(first_prompt) else panic("no prompt")
+  expect throws(opening) == ["Flatsay 20"] and opening.contains("begins to wear away, at 20°")
+  expect opening.contains("15, 12, 9, 7, 5, 4 miles")
+
+  expect printed.contains("FLATSAY CHAIN, 20°") and printed.contains("4 ▒⌂▒ Gunn's End")
+  expect mapped(printed.lines(), :flatsay).last() == (52, '⌂')
+  (_, some(timetable)) = printed.cut_text("7 miles, 42 minutes") else panic("no timetable")
+  expect timetable.lines()[2].contains("15:00 > 15:42")
+}
+
+test "at --flatsay 30, the post office and the cottage stay with the right half of the pub"
+    with scenarios {
+  printed = transcript("visit miss pym\nmap\n", seed: 7, options: "--flatsay 30")
+  expect printed.contains("19, 12, 7, 4 miles")
+  [crossing, scene] = trip_boards(printed) else panic("there should be two boards")
+  expect caption_of(crossing).starts_with("To Right Pub: 42 miles, 252 minutes.")
+  for frame in [crossing, scene] {
+    expect rail_of(frame)
+      == "Right Pub: 2 sheep, 2½ buildings, 4 residents · Elsewhere: 36, 15½, 25"
+  }
+
+  (_, some(closing)) = printed.cut_text("THE REGISTER") else panic("no register")
+  expect closing.lines()[5..8].map(line => helpers.cells(line[3..])[..2].join(": ")) == [
+    "Right Pub: the right half of the pub",
+    "\": the post office",
+    "\": a cottage and two sheep",
+  ]
+  expect closing.contains("4 miles, 24 minutes")
+}
+
+test "--flatsay at the giants' own angle changes nothing, and at another only Flatsay"
+    with scenarios {
+  expect transcript("", seed: 7, options: "--flatsay 23") == transcript("", seed: 7)
+  expect throws(transcript("\nmap\n", seed: 7, options: "--flatsay 20"))
+    == ["Flatsay 20", "Bannock 31"]
+}
+
+test "--flatsay is thrown as it's given, and the giants' later choices are the same" (
+  angle: OpeningAngle,
+  seed: Int,
+) with scenarios {
+  set_time_limit(120s)
+  typed = each("", "doily\nvisit the pub\n40\n")
+  printed = transcript(typed, seed, options: "--flatsay {angle}")
+  expect throws(printed) == ["Flatsay {angle}"] + throws(transcript(typed, seed))[1..]
+  expect mapped(printed.lines(), :flatsay) == watched(printed.lines(), :flatsay)
+}
+
+test "a --flatsay that can't be used says what's wanted, and starts no lesson" with scenarios {
+  value = each(" 0", " 90", " 20.5", " steep", "", " 14", " 33", " -20", " 20deg", "=", " --stills")
+  scenarios.run(main, autostart: false, () => {
+    run = run_command("--seed 7 --flatsay{value}")
+    expect run.exit_code == 2 and run.stdout == ""
+    expect run.stderr.starts_with(
+      "islands: --flatsay takes a whole number of degrees from 15 to 32"
+    )
+  })
+}
+
+test "--help tells of --flatsay and its angles" with scenarios {
+  scenarios.run(main, autostart: false, () => {
+    line =
+      run_command("--help").stdout.lines().first_where(line => line.contains("--flatsay ANGLE"))
+    expect line is some(help) and help.contains("15 to 32")
   })
 }
