@@ -7,7 +7,8 @@ import ./requests { Request, Suggestion }
 import ./skipping { Angle }
 import ./trips { Trip }
 
-pub type Lesson { pub readonly sea: Archipelago, rng: random.Rng }
+// `listed` has the places in "Which one", if that's the last thing that the lecturer said.
+pub type Lesson { pub readonly sea: Archipelago, rng: random.Rng, listed: List<Text> = [] }
 
 pub type Outcome = thrown | trip(Trip) | finished | remark(Text)
 
@@ -66,12 +67,19 @@ fn Lesson.follow(edit self, suggestion: Suggestion) -> Outcome {
   :thrown
 }
 
-fn Lesson.visit(self, name: [Word]) -> Outcome {
+fn Lesson.visit(edit self, name: [Word]) -> Outcome {
   match trips.look_up(@sea, name) {
     :found(trip) => :trip(trip)
-    :several(places) => :remark("Which one: {places.join(", ")}?")
+    :several(places) => {
+      @listed = places
+      :remark("Which one: {places.join(", ")}?")
+    }
     :missing => :remark("That isn't in the register. A place, a building or a resident, please.")
   }
+}
+
+pub fn Lesson.read(self, line: Str) -> Request {
+  requests.parse_answer(line, @listed) else requests.parse(line)
 }
 
 pub fn Lesson.answer(edit self, request: Request) -> Outcome {
@@ -83,13 +91,14 @@ pub fn Lesson.answer(edit self, request: Request) -> Outcome {
     @sea.chains == (old @sea).chains
   }
 
-  // Asking for a trip changes nothing, not even what the giants will choose.
-  claim if request is :visit(_) { identical(self, old self) }
+  // Asking for a trip changes neither the sea nor what the giants will choose.
+  claim if request is :visit(_) { identical(self, Lesson { ..old self, listed: @listed }) }
 
   // Only asking for the map ends the lesson early. Once nothing is left to throw, so does Enter.
   claim (result is :finished)
     == (request is :finish or (request == :throw(Suggestion {}) and (old self).is_over()))
 
+  @listed.clear()
   match request {
     :throw(suggestion) => @follow(suggestion)
     :visit(name) => @visit(name)
@@ -148,4 +157,18 @@ test "an island can't be thrown twice" {
   expect lesson.answer(requests.parse("doily 33")) == :thrown
   expect lesson.answer(requests.parse(each("doily", "flatsay 20"))) is :remark(_)
   expect lesson.sea.chains[1..].map(chain => (chain.island, chain.angle)) == [(:doily, 33)]
+}
+
+test "each place that can be listed is visited by its name, however the islands fell" {
+  set_time_limit(120s)
+  angle = each(1..=89)
+  var lesson = Lesson.new(angle, 15 + angle % 18)
+  while not lesson.is_over() {
+    expect lesson.answer(lesson.read("{angle}")) == :thrown
+    places = lesson.sea.places()
+    for place in places {
+      lesson.listed = places.map(other => other.name)
+      expect lesson.answer(lesson.read(place.name)) == :trip(Trip { place, lots: place.lots })
+    }
+  }
 }

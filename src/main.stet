@@ -38,7 +38,7 @@ fn ask(edit lesson: Lesson, edit keyboard: Keyboard, output: Screen) -> Bool {
 
     // Once the input has ended, nobody has anything to suggest, and the lesson runs to its end.
     typed = keyboard.next_line() else ""
-    match lesson.answer(requests.parse(typed)) {
+    match lesson.answer(lesson.read(typed)) {
       :thrown => return true
       :trip(trip) => output.play_aside(trip_film.frames(lesson.sea, trip), edit keyboard)
       :finished => return false

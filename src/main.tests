@@ -907,3 +907,46 @@ test "--help tells of --flatsay and its angles" with scenarios {
     expect line is some(help) and help.contains("15 to 32")
   })
 }
+
+test "a bare name, or its first letters, answers \"Which one\"" with scenarios {
+  printed = transcript("visit the pub\nLeft Pub\nvisit the pub\nright, please\nmap\n", seed: 7)
+  expect printed.count("Which one: Left Pub, Right Pub?") == 2
+  [left, _, right, _] = trip_boards(printed) else panic("there should be four boards")
+  expect caption_of(left).starts_with("To Left Pub: 37 miles, 222 minutes.")
+  expect caption_of(right).starts_with("To Right Pub: 43 miles, 258 minutes.")
+}
+
+test "an island's name is a trip straight after \"Which one\", and a throw after that"
+    with scenarios {
+  printed = transcript("where are the sheep\nBannock\nmap\n", seed: 7)
+  scenes = trip_boards(printed)
+  expect scenes.size == 6 and throws(printed) == ["Flatsay 23"]
+  for at, lot in Island.bannock.lots() { expect scenes[at].contains(" {lot.contents} ") }
+
+  again = transcript("where are the sheep\nBannock\nBannock\nmap\n", seed: 7)
+  expect trip_boards(again) == scenes and throws(again) == ["Flatsay 23", "Bannock 18"]
+}
+
+test "after \"Which one\", a line that isn't an answer is read as usual" with scenarios {
+  expect throws(transcript("where are the sheep\ndoily 30\nmap\n", seed: 7))[1..] == ["Doily 30"]
+
+  // "s" fits both Second Post and Skillet.
+  line = each("", "s", "throw bannock", "post", "?", "map")
+  question = "Which one: The Eleven, Second Post, Bannock, Skillet, Doily, Knobble?"
+  expect transcript("where are the sheep\n{line}\nmap\n", seed: 7)
+      .replace("{question}\n{first_prompt}", "")
+    == transcript("{line}\nmap\n", seed: 7)
+}
+
+test "only the line straight after \"Which one\" can answer it" with scenarios {
+  between = each("help", "xyzzy", "", "visit atlantis", "visit sheep")
+  printed = transcript("visit the pub\n{between}\nleft pub\nmap\n", seed: 7)
+  expect trip_boards(printed).is_empty()
+  expect printed.count("That isn't on the syllabus. One island, one angle, or both, please.")
+    == if between == "xyzzy" { 2 } else { 1 }
+}
+
+test "\"Which one\" can be answered at the last prompt" with scenarios {
+  printed = transcript("{three_throws}where are the sheep\nskillet\n", seed: 7)
+  expect trip_boards(printed).size == 7 and not printed.contains("There is nothing left to erode.")
+}

@@ -28,11 +28,20 @@ fn begins(name: [Word], phrase: Str) -> Bool {
   true
 }
 
+fn printed_words(phrase: Str) -> List<Text> {
+  words_in(phrase.replace("'", "")).map(word => word.letters)
+}
+
+// Whether the name is all of a phrase from the register, or its first letters.
+pub fn is_start_of(name: [Word], phrase: Str) -> Bool {
+  not name.is_empty() and begins(name, printed_words(phrase).join(" "))
+}
+
 // Whether the name appears in a phrase from the register, starting at one of its words.
 pub fn appears_in(name: [Word], phrase: Str) -> Bool {
   if name.is_empty() { return false }
 
-  words = words_in(phrase.replace("'", "")).map(word => word.letters)
+  words = printed_words(phrase)
   for first in 0..words.size {
     if begins(name, words[first..].join(" ")) { return true }
   }

@@ -66,6 +66,15 @@ fn parse_visit(line: Str) -> Request? {
   if name.any(word => word.letters is "giant" | "giants") { :giants } else { :visit(name) }
 }
 
+// Reads a line as an answer to "Which one", and returns none unless it fits just one of the places.
+pub fn parse_answer(line: Str, places: [Text]) -> Request? {
+  if places.is_empty() { return none }
+
+  name = names.words_in(line)
+  [place] = places.filter(place => names.is_start_of(name, place)) else return none
+  :visit(names.words_in(place))
+}
+
 pub fn parse(line: Str) -> Request {
   if parse_visit(line) is some(request) { return request }
 

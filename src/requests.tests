@@ -139,3 +139,43 @@ test "the words for a trip only count whole, and at the start of a line" {
   expect parse(each("where", "where mother", "visitor", "vis morag", "doily visit", "go visit"))
     == :unclear
 }
+
+const listed: List<Text> = ["The Eleven", "Left Pub", "Late Mark", "Gunn's End", "Skillet", "Doily"]
+
+test "a listed name, or first letters that fit only one, is read as a visit to that place" {
+  (line, place) = each(
+    ("Left Pub", "Left Pub"),
+    ("le", "Left Pub"),
+    (" Please, the LEFT-PUB? ", "Left Pub"),
+    ("left p.", "Left Pub"),
+    ("the eleven", "The Eleven"),
+    ("e", "The Eleven"),
+    ("Gunn’s", "Gunn's End"),
+    ("gunns end", "Gunn's End"),
+    ("s", "Skillet"),
+    ("do", "Doily"),
+  )
+  expect parse_answer(line, listed) == parse("visit {place}")
+}
+
+test "no other line is an answer" {
+  line = each(
+    "",
+    "?",
+    "the",
+    "please",
+    "l",
+    "pub",
+    "end",
+    "left pubs",
+    "le pub",
+    "bannock",
+    "doily 30",
+    "throw doily",
+    "skillet doily",
+    "visit doily",
+    "skip",
+    "map",
+  )
+  expect parse_answer(line, listed) is none
+}
