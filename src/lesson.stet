@@ -98,6 +98,12 @@ pub fn Lesson.answer(edit self, request: Request) -> Outcome {
   claim (result is :finished)
     == (request is :finish or (request == :throw(Suggestion {}) and (old self).is_over()))
 
+  // "Which one" is open for just the line after it.
+  claim match request {
+    :visit(name) if trips.look_up(old @sea, name) is :several(places) => @listed == places
+    else => @listed.is_empty()
+  }
+
   @listed.clear()
   match request {
     :throw(suggestion) => @follow(suggestion)
@@ -129,6 +135,44 @@ spec fn adds_throw(before: Archipelago, after: Archipelago, suggestion: Suggesti
       some(angle) => after.chains[count].angle == angle
       none => 12 <= after.chains[count].angle <= 34
     }
+}
+
+// An answer to "Which one" never throws, ends the lesson or changes what the giants will choose.
+pub fn answer_is_harmless(take lesson: Lesson, line: Str) -> ProofOnly<Bool> {
+  require lesson.listed.count(place => names.is_start_of(names.words_in(line), place)) == 1
+  claim result
+
+  spec before = lesson
+  outcome = lesson.answer(lesson.read(line))
+  proof_only(
+    outcome is :trip(_) | :remark(_)
+      and identical(lesson, Lesson { ..before, listed: lesson.listed })
+  )
+}
+
+// Two lessons that differ only in Flatsay's angle, and in the places that they've listed.
+spec fn are_in_step(one: Lesson, other: Lesson) -> Bool {
+  identical(one.rng, other.rng)
+    and one.sea.chains.size == other.sea.chains.size
+    and every at in 1..one.sea.chains.size {
+      one.sea.chains[at].island == other.sea.chains[at].island
+        and one.sea.chains[at].angle == other.sea.chains[at].angle
+    }
+}
+
+// Choosing Flatsay's angle doesn't disturb the giants. The lessons start in step, and stay so.
+pub proof fn lessons_start_in_step(seed: Int, flatsay: OpeningAngle) {
+  claim are_in_step(Lesson.new(seed, flatsay), Lesson.new(seed))
+}
+
+pub fn lessons_stay_in_step(edit one: Lesson, edit other: Lesson, request: Request) {
+  proved require are_in_step(one, other)
+  claim are_in_step(one, other)
+
+  prove every island: Island { one.sea.is_whole(island) == other.sea.is_whole(island) }
+  prove one.sea.whole_islands() == other.sea.whole_islands()
+  _ = one.answer(request)
+  _ = other.answer(request)
 }
 
 test "left to itself, the lesson throws each island once" (seed: Int) {

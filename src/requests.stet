@@ -68,6 +68,9 @@ fn parse_visit(line: Str) -> Request? {
 
 // Reads a line as an answer to "Which one", and returns none unless it fits just one of the places.
 pub fn parse_answer(line: Str, places: [Text]) -> Request? {
+  spec fits = places.count(place => names.is_start_of(names.words_in(line), place))
+  claim if fits == 1 { result is some(:visit(_)) } else { result is none }
+
   if places.is_empty() { return none }
 
   name = names.words_in(line)
