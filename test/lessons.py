@@ -11,9 +11,9 @@ PROGRAM = os.environ["PROGRAM"]
 ISLET = re.compile(r"(\d+) ▒(.)▒ ")
 
 
-def lesson(typed, seed):
+def lesson(typed, seed, *options):
     run = subprocess.run(
-        [PROGRAM, f"--seed={seed}"], input=typed.encode(), capture_output=True, timeout=60
+        [PROGRAM, f"--seed={seed}", *options], input=typed.encode(), capture_output=True, timeout=60
     )
     assert (run.returncode, run.stderr) == (0, b""), run.stderr
     return run.stdout.decode()
@@ -55,6 +55,23 @@ for angle in range(1, 90):
     pub_gap = mapped_gaps(printed, "Flatsay")[3]
     assert f"{pub_gap} ▒]▒ Right Pub" in printed and f"Throw: {pub_gap} miles" in printed, angle
 
+# Each angle for Flatsay is either refused, or parts the pub and leaves the later throws alone.
+later_throws = re.findall(r"\w+, eroded at \d+", lesson("", seed=7).split("Fig. 2", 1)[1])
+assert len(set(later_throws)) == 3
+for angle in range(0, 91):
+    if not 15 <= angle <= 32:
+        run = subprocess.run(
+            [PROGRAM, f"--flatsay={angle}"], input=b"", capture_output=True, timeout=60
+        )
+        assert (run.returncode, run.stdout) == (2, b"") and b"15 to 32" in run.stderr, angle
+        continue
+
+    printed = lesson("", 7, f"--flatsay={angle}")
+    gaps = mapped_gaps(printed, "Flatsay")
+    assert f"FLATSAY CHAIN, {angle}°" in printed and gaps == watched_gaps(printed, "Flatsay"), angle
+    assert f"{gaps[3]} ▒]▒ Right Pub" in printed and f"Throw: {gaps[3]} miles" in printed, angle
+    assert re.findall(r"\w+, eroded at \d+", printed.split("Fig. 2", 1)[1]) == later_throws, angle
+
 # A piped lesson has no pages, and doesn't change by accident. Any new drawing changes the hash.
 printed = lesson("skillet 80\ndoily 20\nbannock 20\n", seed=7)
 assert "Enter to turn the page." not in printed
@@ -72,6 +89,8 @@ assert hashlib.sha256(printed.encode()).hexdigest().startswith("6b76304decd918c1
 assert "syllabus" in lesson("erosion " * 1_000_000 + "\nmap\n", seed=1)
 for name in ["erosion " * 1_000_000, "o-" * 4_000_000]:
     assert "That isn't in the register." in lesson(f"visit {name}\nmap\n", seed=1)
+    assert "syllabus" in lesson(f"visit sheep\n{name}\nmap\n", seed=1)
+assert "To Left Pub" in lesson("visit pub\n" + "please " * 1_000_000 + "left\nmap\n", seed=1)
 
 # A trip can be repeated any number of times, and is the same each time.
 trips = lesson("visit bannock\n" * 200 + "map\n", seed=1).split("Any suggestions?")[1:-1]
