@@ -49,3 +49,47 @@ These follow the rules as written, but a user could be caught out.
 - On a terminal: a question and its answer typed ahead, a second Enter, a line that wraps, Ctrl-D
   within a line and after `Which one`, resizing, stopping and resuming, and the last page with
   Flatsay at 15°, 20° and 32°.
+
+## 2027-01-06, again, at cf4fe58
+
+One more small bug, on a terminal. This review looked where the one above didn't, and the code is
+the same, so that one's bug is still open. Every example uses `--seed 7`.
+
+### Bug: with `--pauses 0`, Enter during a throw or a trip throws the next island
+Run `tmp/main --seed 7 --pauses 0` on an 80 by 24 terminal, and press Enter once while Flatsay's
+throw is being drawn, before any prompt has appeared.
+
+- **The right answer:** the first prompt waits, with Bannock, Skillet and Doily still to erode.
+  NOTES.md says "On a terminal, a bare Enter during a throw or a trip is ignored", and `--help` allows
+  0. That's what happens with `--pauses 1`.
+- **What the program did:** it took the Enter as the prompt's answer and threw Bannock at 31°, for
+  good. The first prompt that waited said "Still to erode: Skillet, Doily."
+
+It's the same with `--stills` added, and for Enter during the trip `visit gunn`. I saw it in tmux and
+on a bare pseudo-terminal. The chance of it depends on the terminal's speed, since this throw is
+800 KB of output. It took 0.1 seconds at full speed, and 0.9 seconds at 1 MB a second, where an Enter
+after 0.4 seconds threw Bannock.
+
+### For the owner to decide
+None of these plainly breaks a rule as it's written.
+1. **The refusal of a line that's typed ahead can go unseen.** At 80 by 24, type `doyly` and then `45`
+   during Flatsay's throw. "That isn't on the syllabus" is printed, but the next throw scrolls it
+   away at once, and that throw is Bannock at 45°.
+2. **Miss Pym sends both next doors' post by sea, though the cottage is on her islet.** `visit pym`
+   has "Next door, by sea. Next door, by sea." at 18° and 22° to 25°, where the register has the post
+   office and the cottage together at Second Post. That's five of the giants' eight opening angles.
+3. **With `tmp/main < /dev/null` on a terminal, each Enter leaves a stale row above the board.** After
+   three in a 30-row window, there are two top rails. When the input is the terminal, they're wiped.
+
+### Tried, with nothing else wrong
+- 4,531 `visit` lines in 12 lessons, with one to four islands thrown: every place, content, resident
+  and island, whole and cut short, from each of its words. A separate script worked out each answer
+  from the printed register, and checked the list in `Which one`, or the trip's place, scenes and
+  residents. The scenes' captions and speeches came out whole.
+- 79,757 animated frames, with every angle for every island, half in color and half with `NO_COLOR`.
+  Every row was 80 columns wide, and every caption reached the end of a sentence.
+- Miss Pym's scene and the timetable's distance at each `--flatsay` angle.
+- `TERM` unset, `dumb`, `vt100`, `linux`, `screen` and `xterm`, each with and without `--color`, and
+  `NO_COLOR` set and empty. Also a window of unknown size, and very large `--pauses`.
+- Ctrl-D during a throw and at a prompt, an interrupt during a throw, typed input with piped output,
+  and piped input with a terminal's output.
