@@ -5,6 +5,7 @@ import re
 import select
 import subprocess
 import termios
+import time
 
 PROGRAM = os.environ["PROGRAM"]
 
@@ -40,6 +41,7 @@ class Lesson:
             stdout=theirs,
             env={"TERM": "xterm", "NO_COLOR": "1"},
         )
+        self.device = os.open(os.ttyname(theirs), os.O_RDWR | os.O_NOCTTY | os.O_NONBLOCK)
         os.close(theirs)
         self.shown = b""
 
@@ -49,9 +51,24 @@ class Lesson:
     def __exit__(self, *_):
         self.child.kill()
         self.child.wait()
+        os.close(self.device)
+        os.close(self.terminal)
 
     def type(self, text):
         os.write(self.terminal, text.encode())
+
+    # Plays a slow terminal: types `first`, holds up the next write, and types `text` during it.
+    def type_during_write(self, text, first=""):
+        termios.tcflow(self.device, termios.TCOOFF)
+        self.type(first)
+        try:
+            for _ in range(6000):
+                os.write(self.device, b"")  # Linux refuses this while another write is under way.
+                time.sleep(0.01)
+            raise AssertionError("nothing was written")
+        except BlockingIOError:
+            self.type(text)
+        termios.tcflow(self.device, termios.TCOON)
 
     # Returns all that has been shown up to the end of these words.
     def read_to(self, words, count=1):
@@ -59,3 +76,10 @@ class Lesson:
             assert select.select([self.terminal], [], [], 60)[0], f"never showed {words}"
             self.shown += os.read(self.terminal, 1 << 16)
         return self.shown[: self.shown.rindex(words.encode())].decode() + words
+
+    # Asks for the map, and returns each throw after Flatsay's, as in "Doily 20".
+    def finish(self):
+        self.type("map\n\x04")
+        throws = re.findall(r"(\w+), eroded at (\d+)°", self.read_to("Class dismissed"))
+        assert self.child.wait(timeout=60) == 0
+        return [f"{island} {angle}" for island, angle in dict.fromkeys(throws)][1:]
