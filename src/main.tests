@@ -1,6 +1,9 @@
 // These tests run the whole program, and look only at what it prints.
+import system { FakeEnv }
+import tasks
 import server/scenarios { HostProcess, run_command, start_command }
 import ./archipelago { OpeningAngle }
+import ./classroom { Classroom, is_board, is_prompt }
 import ./helpers
 import ./islands { Island, Lot, Resident }
 import ./skipping { Angle }
@@ -949,4 +952,69 @@ test "only the line straight after \"Which one\" can answer it" with scenarios {
 test "\"Which one\" can be answered at the last prompt" with scenarios {
   printed = transcript("{three_throws}where are the sheep\nskillet\n", seed: 7)
   expect trip_boards(printed).size == 7 and not printed.contains("There is nothing left to erode.")
+}
+
+// Gives a lesson until it ends or is left waiting, and returns each thing that it printed.
+fn in_class(preferences: Preferences, answers: [Text], cues: Map<Int, Text> = Map()) -> List<Text> {
+  var room = Classroom.new(answers, cues)
+  with Console, Stdin, Terminal = edit room,
+      Env = FakeEnv { vars: Map.of_pairs([("TERM", "xterm"), ("NO_COLOR", "1")]) } {
+    tasks.limit_waits(1h, () => teach(7, none, preferences)) catch io.Error { reason: :busy, .. } {}
+  }
+
+  room.printed
+}
+
+// What was thrown, and all that was said below the board.
+fn course_of(printed: [Text]) -> List<Text> {
+  throws(printed.join("\n")) + printed.filter(text => not is_board(text))
+}
+
+type Timing = at_first | midway | at_last
+
+// Cues to type these keys once during each throw, trip and page of a lesson.
+fn during_each_board(printed: [Text], timing: Timing, keys: Str) -> Map<Int, Text> {
+  var cues = Map<Int, Text>(), first = 0
+  for run in printed.chunks_by(text => is_board(text)) {
+    offset = match timing {
+      :at_first => 0
+      :midway => run.size / 2
+      :at_last => run.size - 1
+    }
+
+    if is_board(run[0]) { cues[first + offset] = keys }
+    first += run.size
+  }
+
+  cues
+}
+
+// A trip, a throw and two pages, after which the lesson is left waiting.
+const class_answers: List<Text> = ["visit gunn\n", "80\n", "map\n", "\n"]
+
+test "Enter changes nothing during any throw, trip or page, whatever the pauses" {
+  set_time_limit(120s)
+  preferences = Preferences {
+    stills: each(false, true),
+    color: false,
+    pause_percent: each(0, 1, 100),
+  }
+
+  quiet = in_class(preferences, class_answers)
+  expect throws(quiet.join("\n")) == ["Flatsay 23", "Bannock 80"]
+    and quiet.count(text => is_prompt(text)) == 5
+  expect quiet.any(text => text.contains("{escape}[22F")) == not preferences.stills
+
+  for timing in Timing.all {
+    cues = during_each_board(quiet, timing, "\n \n")
+    expect course_of(in_class(preferences, class_answers, cues)) == course_of(quiet)
+  }
+}
+
+test "Enter changes nothing as a prompt goes by that was answered ahead" {
+  set_time_limit(120s)
+  preferences = Preferences { stills: true, color: false, pause_percent: each(0, 100) }
+  ahead = Map.of_pairs<Int, Text>([(0, each("visit gunn\n", "80\n"))])
+  expect course_of(in_class(preferences, ["\n"], ahead))
+    == course_of(in_class(preferences, [], ahead))
 }

@@ -1,0 +1,60 @@
+// A terminal at which the class types just as something is being printed. A scenario's terminal
+// can't do that, since printing takes none of its time.
+import unix
+
+// `cues` has the keys that are typed during a print, by that print's place in `printed`.
+pub shared type Classroom {
+  pub printed: List<Text> = [],
+  cues: Map<Int, Text>,
+  answers: List<Text>,
+  unread: List<u8> = [],
+}
+
+// One of the answers is typed as each prompt appears.
+pub fn Classroom.new(answers: [Text], take cues: Map<Int, Text>) -> Classroom {
+  Classroom { cues, answers: answers.reversed() }
+}
+
+pub fn is_prompt(text: Str) -> Bool { text.contains("Enter to") }
+
+pub fn is_board(text: Str) -> Bool { text.contains("═") or text.contains("║") }
+
+pub Classroom is Console {
+  fn print(edit self, t: Str) {
+    if is_prompt(t) and @answers.pop() is some(keys) { @unread.extend(keys) }
+    if @cues.get(@printed.size) is some(keys) { @unread.extend(keys) }
+    @printed.push(t)
+  }
+
+  fn line(edit self, l: LogLine) { @print("{l}") }
+}
+
+pub Classroom is Stdin {
+  // Nobody types during a wait, so a read that finds nothing lasts until its time is up.
+  fn read(edit self, _max_bytes: Int) -> Stdin.read {
+    end = @unread.find('\n') else return :timed_out
+    rest = @unread.split_off(end + 1)
+    :ok(replace(edit @unread, rest))
+  }
+
+  fn read_into(edit self, edit into: [u8]) -> Stdin.read_into {
+    :ok(bytes) = @read(into.size) else return :timed_out
+    for at, byte in bytes { into[at] = byte }
+    :ok(bytes.size)
+  }
+
+  fn open_file(self) -> Stdin.open_file { :stream }
+  fn stat_file(self) -> Stdin.stat_file { :stream }
+}
+
+pub Classroom is Terminal {
+  fn is_terminal(self, _of: unix.Stream) -> Bool { true }
+  fn size(self, _of: unix.Stream) -> Terminal.size { :ok(80, 24) }
+  fn set_exit_sequence(self, _bytes: [u8]) { panic("the lesson doesn't take over the screen") }
+  fn redirect_output(self) -> Terminal.redirect_output { :done }
+  fn restore_output(self) {}
+
+  fn set_input_mode(self, _mode: unix.InputMode) -> Terminal.set_input_mode {
+    panic("the lesson only reads whole lines")
+  }
+}
