@@ -42,8 +42,9 @@
 - There's a prompt after the fourth throw too. Enter, `map`, a word that counts as either, or the end
   of the input closes the lesson. A suggestion gets "There is nothing left to erode.", and any other
   line its usual answer, even one with Knobble or with an angle that can't be thrown.
-- On a terminal, a bare Enter during a throw or a trip is ignored. Any other line that's typed then
-  answers the next prompt, unless that's a page's.
+- On a terminal, a bare Enter during a throw or a trip is ignored, whatever the pauses. So is one at
+  a prompt that was answered ahead. Any other line that's typed then answers the next prompt, unless
+  that's a page's.
 - A line that's only partly understood is refused whole, and what was typed is never printed back.
 - In a suggestion, commas, degree signs, a stop after a word, and words such as "throw" and "please"
   are ignored. By themselves, "throw", "skip", "erode", "try", "continue", "next" and "go" count as

@@ -8,6 +8,7 @@ pub type Keyboard {
   pub readonly is_echoed: Bool,
   pub readonly has_ended: Bool = false,
   typed_ahead: Deque<Text>,
+  was_answered_ahead: Bool = false,  // The last prompt didn't have to wait.
 }
 
 pub fn Keyboard.new() -> Keyboard {
@@ -25,23 +26,55 @@ fn Keyboard.read_line(edit self) -> Text? {
 }
 
 // Waits for a line, and returns none once the input has ended.
-pub fn Keyboard.next_line(edit self) -> Text? { @typed_ahead.pop_front() else @read_line() }
+pub fn Keyboard.next_line(edit self) -> Text? {
+  @was_answered_ahead = not @typed_ahead.is_empty()
+  @typed_ahead.pop_front() else @read_line()
+}
+
+// Waits for more input, and returns false once it has ended.
+fn Keyboard.buffer_more(edit self) -> Bool {
+  size = @input.buffered().size
+  if @input.fill(size + 1) == size { @has_ended = true }
+  not @has_ended
+}
+
+// Buffers all that the terminal has ready, without waiting for more.
+fn Keyboard.buffer_ready(edit self) {
+  loop {
+    has_more = tasks.cancel_when(
+      () => @buffer_more(),
+      () => { _ = tasks.sleep(0s) },
+    ) catch io.Error { reason: :busy | :canceled, .. } {
+      false
+    }
+
+    if not has_more { return }
+  }
+}
 
 // Waits for this long, and returns the lines that have been echoed by then and not yet read.
 fn Keyboard.echoed_lines(edit self, time: Duration) -> List<Text> {
-  var lines = List<Text>()
   tasks.limit_waits(time, () => {
-    while @is_echoed and @read_line() is some(line) { lines.push(line) }
+    while @is_echoed and @buffer_more() {}
     _ = tasks.sleep(time)
   }) catch io.Error { reason: :busy | :canceled, .. } {}
 
+  if not @is_echoed { return [] }
+
+  // With no pause, or on a busy machine, the time can be up before anything has been read.
+  @buffer_ready()
+  var lines = List<Text>()
+  while @input.buffered().has('\n') and @read_line() is some(line) { lines.push(line) }
   lines
 }
 
-// Keeps all that was typed before a throw or a page began, so that it isn't counted as new.
+// Keeps all that was typed before a throw or a page began, so that it isn't counted as new. A bare
+// Enter is only kept if it came at a prompt that waited.
 pub fn Keyboard.catch_up(edit self) {
   if not @is_echoed { return }
-  for line in @echoed_lines(20ms) { @typed_ahead.push_back(line) }
+  for line in @echoed_lines(20ms) {
+    if not (line.is_blank() and @was_answered_ahead) { @typed_ahead.push_back(line) }
+  }
 }
 
 // Waits through a pause, and returns how many lines were typed. They're kept too, except that a

@@ -10,6 +10,7 @@ import ./reel { reading_time }
 
 const line_time = 150ms  // For the register and the map, which are written a line at a time.
 const looking_time = 4s  // For a still, whose picture and caption both arrive unseen.
+const lag = 20ms         // For the terminal to show what it has been sent.
 
 pub data Preferences { stills: Bool, color: Bool, pause_percent: Size }
 
@@ -76,6 +77,8 @@ pub fn Screen.play(edit self, frames: [Frame], edit keyboard: Keyboard) {
 
     is_overwriting = is_animated
   }
+
+  if keyboard.is_echoed { _ = keyboard.listen(lag) }
 }
 
 // Plays a film on a board of its own, so that the next throw's smears are as they would have been.
@@ -102,16 +105,17 @@ pub fn Screen.write_page(self, page: Frame, window_rows: Int, edit keyboard: Key
   can_wipe = @palette != :plain
   start = if can_wipe { line_start } else { "" }
   Console.print(start + lines[0])
-  for at in 1..lines.size {
+  for at in 1..=lines.size {
     // Even with no pauses, it takes a moment to see what has been typed.
-    typed_lines = keyboard.listen(max(@paced(line_time), 1ms))
+    next = lines[at..].first_items(1)
+    typed_lines = keyboard.listen(if next.is_empty() { lag } else { max(@paced(line_time), 1ms) })
     if can_wipe and typed_lines > 0 {
       // The echo may have come just above the latest row, so that's written again. If it has pushed
       // the top rail out of the window, the whole page is.
       from = if at + typed_lines >= window_rows { 0 } else { max(at - 1, 1) }
-      Console.print(rewind(at - from, typed_lines) + lines[from..at + 1].join("\n"))
-    } else {
-      Console.print(start + lines[at])
+      Console.print(rewind(at - from, typed_lines) + lines[from..at + next.size].join("\n"))
+    } else if next is [line] {
+      Console.print(start + line)
     }
   }
 

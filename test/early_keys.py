@@ -9,7 +9,8 @@ for mode in [[], ["--stills"]]:
     with Lesson("--pauses=0", *mode) as lesson:
         lesson.read_to("╝")
         lesson.type_during_write("\n")
-        lesson.read_to(PROMPT)
+        is_echo_wiped = "\x1b[23F\x1b[J" in lesson.read_to(PROMPT)
+        assert is_echo_wiped == (mode == []), mode
         assert lesson.finish() == [], mode
 
     with Lesson("--pauses=0", *mode) as lesson:

@@ -70,12 +70,13 @@ class Lesson:
             self.type(text)
         termios.tcflow(self.device, termios.TCOON)
 
-    # Returns all that has been shown up to the end of these words.
+    # Returns all that has been shown up to the end of these words. The terminal may have put an echo
+    # in the middle of a character, if a write was held up there.
     def read_to(self, words, count=1):
         while self.shown.count(words.encode()) < count:
             assert select.select([self.terminal], [], [], 60)[0], f"never showed {words}"
             self.shown += os.read(self.terminal, 1 << 16)
-        return self.shown[: self.shown.rindex(words.encode())].decode() + words
+        return self.shown[: self.shown.rindex(words.encode())].decode(errors="replace") + words
 
     # Asks for the map, and returns each throw after Flatsay's, as in "Doily 20".
     def finish(self):
