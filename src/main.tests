@@ -1018,3 +1018,57 @@ test "Enter changes nothing as a prompt goes by that was answered ahead" {
   expect course_of(in_class(preferences, ["\n"], ahead))
     == course_of(in_class(preferences, [], ahead))
 }
+
+// Types at a prompt, and lets the lesson run until it waits again.
+fn answer_prompt(lesson: HostProcess, keys: Str) {
+  lesson.type_text(keys)
+  expect lesson.wait_for_exit(1h) is none
+}
+
+// The same, but types as soon as these words have been shown, which has to be before a prompt.
+fn type_during(lesson: HostProcess, words: Str, keys: Str) {
+  while not lesson.stdout().contains(words) { expect lesson.wait_for_exit(500ms) is none }
+  expect not lesson.stdout().ends_with(".\n")
+  answer_prompt(lesson, keys)
+}
+
+test "a line that's half typed during a throw is dropped" with scenarios {
+  set_time_limit(120s)
+  mode = each("", "--stills")
+  (early, answer, thrown) = each(
+    ("doily 4", "\n", "Bannock 31"),
+    ("doily 4", "doily 45\n", "Doily 45"),
+    ("doily 45\n2", "", "Doily 45"),
+    ("doily 45\n2", "5 skillet\n", "Doily 45, Skillet 5"),
+  )
+  scenarios.run(main, autostart: false, () => {
+    lesson = start_lesson(24, mode)
+    type_during(lesson, "Good morning.", early)
+    answer_prompt(lesson, answer)
+    expect throws(lesson.stdout())[1..].join(", ") == thrown
+  })
+}
+
+test "a line that's half typed during a trip is dropped" with scenarios {
+  set_time_limit(120s)
+  mode = each("", "--stills")
+  scenarios.run(main, autostart: false, () => {
+    lesson = start_lesson(24, mode)
+    lesson.type_text("visit gunn\n")
+    type_during(lesson, "FIELD TRIP", "2")
+    answer_prompt(lesson, "5\n")
+    expect throws(lesson.stdout())[1..] == ["Bannock 5"]
+  })
+}
+
+test "a line that's half typed during a page is dropped" with scenarios {
+  set_time_limit(120s)
+  mode = each("", "--stills")
+  scenarios.run(main, autostart: false, () => {
+    lesson = start_lesson(24, mode)
+    lesson.type_text("map\n")
+    type_during(lesson, "THE REGISTER", "q")
+    answer_prompt(lesson, "\n")
+    expect lesson.stdout().count(page_prompt) == 2
+  })
+}

@@ -18,3 +18,20 @@ for mode in [[], ["--stills"]]:
         lesson.type_during_write("\n", first="visit gunn\n")
         lesson.read_to(PROMPT, 2)
         assert lesson.finish() == [], mode
+
+# A half-typed line is dropped, even if Ctrl-D has sent it on, and whole lines are kept.
+for mode in [[], ["--stills"]]:
+    for early, prompts, answer, thrown in [
+        ("doily 4", 1, "\n", ["Bannock 31"]),
+        ("doily 4", 1, "doily 45\n", ["Doily 45"]),
+        ("doily 4\x04", 1, "\n", ["Bannock 31"]),
+        ("doily 4", 1, "\x7f\x7f57\x7f\r", ["Bannock 5"]),
+        ("doily\x04 47\x7f5\r2", 2, "5 skillet\n", ["Doily 45", "Skillet 5"]),
+        ("x" * 4000, 1, "\n", ["Bannock 31"]),
+    ]:
+        with Lesson("--pauses=0", *mode) as lesson:
+            lesson.read_to("╝")
+            lesson.type_during_write(early)
+            lesson.read_to(PROMPT, prompts)
+            lesson.type(answer)
+            assert lesson.finish() == thrown, (mode, early, answer)
