@@ -8,6 +8,7 @@ pub shared type Classroom {
   cues: Map<Int, Text>,
   answers: List<Text>,
   unread: List<u8> = [],
+  pub readonly mode: unix.InputMode = :normal,
 }
 
 // One of the answers is typed as each prompt appears.
@@ -21,6 +22,7 @@ pub fn is_board(text: Str) -> Bool { text.contains("═") or text.contains("║"
 
 pub Classroom is Console {
   fn print(edit self, t: Str) {
+    expect @mode == :normal
     if is_prompt(t) and @answers.pop() is some(keys) { @unread.extend(keys) }
     if @cues.get(@printed.size) is some(keys) { @unread.extend(keys) }
     @printed.push(t)
@@ -32,7 +34,10 @@ pub Classroom is Console {
 pub Classroom is Stdin {
   // Nobody types during a wait, so a read that finds nothing lasts until its time is up.
   fn read(edit self, _max_bytes: Int) -> Stdin.read {
-    end = @unread.find('\n') else return :timed_out
+    line_end = @unread.find('\n')
+    if @unread.is_empty() or (line_end is none and @mode != :raw) { return :timed_out }
+
+    end = line_end else (@unread.size - 1)
     rest = @unread.split_off(end + 1)
     :ok(replace(edit @unread, rest))
   }
@@ -54,7 +59,7 @@ pub Classroom is Terminal {
   fn redirect_output(self) -> Terminal.redirect_output { :done }
   fn restore_output(self) {}
 
-  fn set_input_mode(self, _mode: unix.InputMode) -> Terminal.set_input_mode {
-    panic("the lesson only reads whole lines")
+  fn set_input_mode(edit self, mode: unix.InputMode) -> Terminal.set_input_mode {
+    :done(replace(edit @mode, mode))
   }
 }

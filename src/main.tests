@@ -1,4 +1,5 @@
 // These tests run the whole program, and look only at what it prints.
+import sim
 import system { FakeEnv }
 import tasks
 import server/scenarios { HostProcess, run_command, start_command }
@@ -962,6 +963,7 @@ fn in_class(preferences: Preferences, answers: [Text], cues: Map<Int, Text> = Ma
     tasks.limit_waits(1h, () => teach(7, none, preferences)) catch io.Error { reason: :busy, .. } {}
   }
 
+  expect room.mode == :normal
   room.printed
 }
 
@@ -1071,4 +1073,36 @@ test "a line that's half typed during a page is dropped" with scenarios {
     answer_prompt(lesson, "\n")
     expect lesson.stdout().count(page_prompt) == 2
   })
+}
+
+type EnterCount = Int where 0 <= it <= 3
+
+test "no unfinished line changes anything, during any throw, trip or page" (
+  text: Text,
+  enters: EnterCount,
+  timing: Timing,
+  has_pauses: Bool,
+) {
+  set_time_limit(120s)
+  preferences = Preferences {
+    stills: true,
+    color: false,
+    pause_percent: if has_pauses { 100 } else { 0 },
+  }
+
+  quiet = in_class(preferences, class_answers)
+  cues = during_each_board(quiet, timing, "\n".repeat(enters) + text.replace("\n", ""))
+  expect course_of(in_class(preferences, class_answers, cues)) == course_of(quiet)
+}
+
+test "a whole line that's typed ahead counts, whatever unfinished line follows it" {
+  set_time_limit(120s)
+  preferences = Preferences { stills: each(false, true), color: false, pause_percent: each(0, 100) }
+  quiet = in_class(preferences, ["80\n"])
+  first_prompt_at = quiet.find_where(text => not is_board(text)) else panic("no prompt")
+  for at in [0, first_prompt_at - 1] {
+    cues = Map.of_pairs<Int, Text>([(at, "\n80\n\ndoily")])
+    expect throws(in_class(preferences, ["", "skillet 70\n"], cues).join("\n"))
+      == throws(quiet.join("\n")) + ["Skillet 70"]
+  }
 }
