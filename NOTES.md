@@ -28,9 +28,13 @@
 12. A lesson that's given with `--flatsay` throws Flatsay at that angle, and the giants' other choices
     are as they would have been without it.
 13. An answer to `Which one` never throws.
+14. On a terminal, neither a bare Enter nor an unfinished line changes what happens at a prompt, if it
+    was typed during a throw, a trip or a page, whatever the pauses.
+15. However the lesson ends, it leaves the terminal as it found it.
 
 ## Other rules
-- Frames are whole lines. The program never reads single keys or takes over the screen.
+- Frames are whole lines, and the program never takes over the screen. No key takes effect before
+  Enter, apart from the terminal's own, such as Backspace, Ctrl-C and Ctrl-D.
 - An island has six lots, and each bounce leaves the sternmost behind. When the next skip would be
   under 4 miles, all that's still aboard settles as one islet, named after its first lot.
 - An island that lands without a bounce keeps its own name.
@@ -45,6 +49,9 @@
 - On a terminal, a bare Enter during a throw or a trip is ignored, whatever the pauses. So is one at
   a prompt that was answered ahead. Any other line that's typed then answers the next prompt, unless
   that's a page's.
+- Text that has had no Enter by the end of a throw, a trip or a page is dropped, and wiped from below
+  the board. That goes for text that Ctrl-D has followed, and for the last page.
+- For early typing, "on a terminal" means that the input and the output both are.
 - A line that's only partly understood is refused whole, and what was typed is never printed back.
 - In a suggestion, commas, degree signs, a stop after a word, and words such as "throw" and "please"
   are ignored. By themselves, "throw", "skip", "erode", "try", "continue", "next" and "go" count as

@@ -9,6 +9,7 @@ pub shared type Classroom {
   answers: List<Text>,
   unread: List<u8> = [],
   pub readonly mode: unix.InputMode = :normal,
+  pub raw_keys: Text = "",  // These are typed in the instant that raw mode next begins.
 }
 
 // One of the answers is typed as each prompt appears.
@@ -60,6 +61,7 @@ pub Classroom is Terminal {
   fn restore_output(self) {}
 
   fn set_input_mode(edit self, mode: unix.InputMode) -> Terminal.set_input_mode {
+    if mode == :raw { @unread.extend(replace(edit @raw_keys, "")) }
     :done(replace(edit @mode, mode))
   }
 }

@@ -2,6 +2,12 @@
 import io
 import tasks
 
+const ctrl_c = 3
+const ctrl_d = 4
+
+// Ctrl-C has arrived as a key, and not as a signal.
+pub data Interrupted {}
+
 // `is_echoed` says that typing shows on the terminal that has the board.
 pub type Keyboard {
   input: io.Reader,
@@ -28,7 +34,7 @@ fn Keyboard.read_line(edit self) -> Text? {
 // Waits for a line, and returns none once the input has ended.
 pub fn Keyboard.next_line(edit self) -> Text? {
   @was_answered_ahead = not @typed_ahead.is_empty()
-  @typed_ahead.pop_front() else @read_line()
+  if @was_answered_ahead or @has_ended { @typed_ahead.pop_front() } else { @read_line() }
 }
 
 // Waits for more input, and returns false once it has ended.
@@ -86,6 +92,24 @@ pub fn Keyboard.listen(edit self, time: Duration) -> Size {
   }
 
   lines.size
+}
+
+// Drops any text that has had no Enter, and returns whether there was some.
+pub fn Keyboard.drop_unfinished(edit self) -> Bool {
+  // A terminal only hands such text over in raw mode. That's left again without any wait.
+  if not @has_ended and Terminal.set_input_mode(:raw) is :done(usual) {
+    @buffer_ready()
+    _ = Terminal.set_input_mode(usual)
+  }
+
+  _ = @listen(0s)
+
+  // If Ctrl-C or Ctrl-D was pressed in that instant, the terminal has left it to us.
+  unfinished = copy @input.buffered()
+  if unfinished.has(ctrl_c) { fail Interrupted {} }
+  if unfinished == [ctrl_d] { @has_ended = true }
+  @input.skip(unfinished.size)
+  not unfinished.is_empty()
 }
 
 // Drops the lines that have been kept for later prompts.

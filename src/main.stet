@@ -1,11 +1,12 @@
 // Gives the lesson: shows each throw, and asks the class for a suggestion before the next.
 import cli
 import io
+import sockets { Signals }
 import ./archipelago { Archipelago, OpeningAngle }
 import ./board
 import ./chart
 import ./film
-import ./keyboard { Keyboard }
+import ./keyboard { Interrupted, Keyboard }
 import ./lesson { Lesson }
 import ./register
 import ./requests
@@ -110,7 +111,10 @@ fn main() -> u8 {
   }
 
   teach(options.seed else Random.below(10_000), options.flatsay, preferences) catch e {
-    return io.report(1, "islands: {e}")
+    match e {
+      Interrupted(_) => Signals.exit_with_signal(:int)
+      io.Error(reason) => return io.report(1, "islands: {reason}")
+    }
   }
 
   0

@@ -956,8 +956,14 @@ test "\"Which one\" can be answered at the last prompt" with scenarios {
 }
 
 // Gives a lesson until it ends or is left waiting, and returns each thing that it printed.
-fn in_class(preferences: Preferences, answers: [Text], cues: Map<Int, Text> = Map()) -> List<Text> {
+fn in_class(
+  preferences: Preferences,
+  answers: [Text],
+  cues: Map<Int, Text> = Map(),
+  raw_keys: Str = "",
+) -> List<Text> {
   var room = Classroom.new(answers, cues)
+  room.raw_keys = raw_keys
   with Console, Stdin, Terminal = edit room,
       Env = FakeEnv { vars: Map.of_pairs([("TERM", "xterm"), ("NO_COLOR", "1")]) } {
     tasks.limit_waits(1h, () => teach(7, none, preferences)) catch io.Error { reason: :busy, .. } {}
@@ -1075,6 +1081,9 @@ test "a line that's half typed during a page is dropped" with scenarios {
   })
 }
 
+// A terminal hands over what it has at once, but the simulator would delay each read of a fake.
+fn read_without_delay() { sim.set_max_delay(0ms) }
+
 type EnterCount = Int where 0 <= it <= 3
 
 test "no unfinished line changes anything, during any throw, trip or page" (
@@ -1084,6 +1093,7 @@ test "no unfinished line changes anything, during any throw, trip or page" (
   has_pauses: Bool,
 ) {
   set_time_limit(120s)
+  read_without_delay()
   preferences = Preferences {
     stills: true,
     color: false,
@@ -1091,12 +1101,16 @@ test "no unfinished line changes anything, during any throw, trip or page" (
   }
 
   quiet = in_class(preferences, class_answers)
-  cues = during_each_board(quiet, timing, "\n".repeat(enters) + text.replace("\n", ""))
+
+  // Enter, Ctrl-C and Ctrl-D are never part of a line.
+  unfinished = text.replace("\n", "").replace("\u{3}", "").replace("\u{4}", "")
+  cues = during_each_board(quiet, timing, "\n".repeat(enters) + unfinished)
   expect course_of(in_class(preferences, class_answers, cues)) == course_of(quiet)
 }
 
 test "a whole line that's typed ahead counts, whatever unfinished line follows it" {
   set_time_limit(120s)
+  read_without_delay()
   preferences = Preferences { stills: each(false, true), color: false, pause_percent: each(0, 100) }
   quiet = in_class(preferences, ["80\n"])
   first_prompt_at = quiet.find_where(text => not is_board(text)) else panic("no prompt")
@@ -1105,4 +1119,17 @@ test "a whole line that's typed ahead counts, whatever unfinished line follows i
     expect throws(in_class(preferences, ["", "skillet 70\n"], cues).join("\n"))
       == throws(quiet.join("\n")) + ["Skillet 70"]
   }
+}
+
+test "Ctrl-D ends the input even while an unfinished line is being dropped" {
+  read_without_delay()
+  preferences = Preferences { stills: true, color: false, pause_percent: 0 }
+  printed = in_class(preferences, [], raw_keys: "\u{4}").join("\n")
+  expect throws(printed).size == 4 and printed.contains("Class dismissed")
+}
+
+test "Ctrl-C interrupts the lesson even while an unfinished line is being dropped" {
+  read_without_delay()
+  preferences = Preferences { stills: true, color: false, pause_percent: 0 }
+  expect in_class(preferences, [], raw_keys: "doi\u{3}") fails Interrupted {}
 }

@@ -55,10 +55,17 @@ fn has_room_for(rows: [chalk.Row]) -> Bool {
 }
 
 const line_start = "\u{1b}[G"  // Goes back over a line that's only partly typed.
+const wipe_below = "\u{1b}[J"
 
 // Goes back to the top of the last frame, and wipes any lines that have been typed below it.
 fn rewind(height: Size, typed_lines: Size) -> Text {
-  "\u{1b}[{height + typed_lines}F{if typed_lines > 0 { "\u{1b}[J" } else { "" }}"
+  "\u{1b}[{height + typed_lines}F{if typed_lines > 0 { wipe_below } else { "" }}"
+}
+
+// A half-typed line has usually been drawn over, so it mustn't become part of the next answer.
+// Whatever still shows of it below the board is wiped.
+fn Screen.drop_unfinished(self, edit keyboard: Keyboard) {
+  if keyboard.drop_unfinished() and @palette != :plain { Stdout.write(line_start + wipe_below) }
 }
 
 // Plays a film whose frames are all one size. The last of them stays on the screen.
@@ -78,7 +85,10 @@ pub fn Screen.play(edit self, frames: [Frame], edit keyboard: Keyboard) {
     is_overwriting = is_animated
   }
 
-  if keyboard.is_echoed { _ = keyboard.listen(lag) }
+  if keyboard.is_echoed {
+    _ = keyboard.listen(lag)
+    @drop_unfinished(edit keyboard)
+  }
 }
 
 // Plays a film on a board of its own, so that the next throw's smears are as they would have been.
@@ -119,6 +129,7 @@ pub fn Screen.write_page(self, page: Frame, window_rows: Int, edit keyboard: Key
     }
   }
 
+  @drop_unfinished(edit keyboard)
   keyboard.forget()
 }
 

@@ -1,6 +1,8 @@
 #!/usr/bin/env python3
 # Presses keys too early on a real terminal, where they mustn't change what the next prompt does.
-from real_terminal import Lesson
+import signal
+
+from real_terminal import Lesson, window
 
 PROMPT = 'or "map" to end.\r\n'
 
@@ -27,11 +29,40 @@ for mode in [[], ["--stills"]]:
         ("doily 4\x04", 1, "\n", ["Bannock 31"]),
         ("doily 4", 1, "\x7f\x7f57\x7f\r", ["Bannock 5"]),
         ("doily\x04 47\x7f5\r2", 2, "5 skillet\n", ["Doily 45", "Skillet 5"]),
+        ("x" * 70, 1, "\n", ["Bannock 31"]),
         ("x" * 4000, 1, "\n", ["Bannock 31"]),
     ]:
         with Lesson("--pauses=0", *mode) as lesson:
             lesson.read_to("╝")
             lesson.type_during_write(early)
-            lesson.read_to(PROMPT, prompts)
+            lines = window(lesson.read_to(PROMPT, prompts))
+            assert lines[-3].endswith("Any suggestions?") and lines[-1] == "", lines
             lesson.type(answer)
             assert lesson.finish() == thrown, (mode, early, answer)
+
+# Ending the input doesn't finish a half-typed line.
+with Lesson("--pauses=0") as lesson:
+    lesson.read_to("╝")
+    lesson.type_during_write("doily 4\x04\x04")
+    assert lesson.finish() == ["Bannock 31", "Doily 34", "Skillet 13"]
+
+# A "q" that was typed during a page doesn't skip the rest.
+with Lesson("--pauses=0") as lesson:
+    lesson.read_to(PROMPT)
+    lesson.type_during_write("q", first="map\n")
+    lesson.read_to("Enter to turn the page.")
+    lesson.type("\n")
+    lesson.read_to("Enter to turn the page.", 2)
+    assert lesson.finish() == []
+
+# Once a line has been dropped, Ctrl-C still interrupts a prompt or a trip.
+for is_on_trip in [False, True]:
+    with Lesson("--pauses=0") as lesson:
+        lesson.read_to("╝")
+        lesson.type_during_write("doily 4")
+        lesson.read_to(PROMPT)
+        if is_on_trip:
+            lesson.type_during_write("\x03", first="visit gunn\n")
+        else:
+            lesson.type("\x03")
+        lesson.expect_exit(-signal.SIGINT)

@@ -1,4 +1,5 @@
 # What the scripts share for giving a lesson on a real terminal.
+import fcntl
 import os
 import pty
 import re
@@ -35,11 +36,14 @@ class Lesson:
     def __init__(self, *arguments, size=(24, 80)):
         self.terminal, theirs = pty.openpty()
         termios.tcsetwinsize(theirs, size)
+        self.first_modes = termios.tcgetattr(theirs)
         self.child = subprocess.Popen(
             [PROGRAM, "--seed=7", *arguments],
             stdin=theirs,
             stdout=theirs,
             env={"TERM": "xterm", "NO_COLOR": "1"},
+            start_new_session=True,
+            preexec_fn=lambda: fcntl.ioctl(0, termios.TIOCSCTTY, 0),  # So that Ctrl-C reaches it.
         )
         self.device = os.open(os.ttyname(theirs), os.O_RDWR | os.O_NOCTTY | os.O_NONBLOCK)
         os.close(theirs)
@@ -78,9 +82,14 @@ class Lesson:
             self.shown += os.read(self.terminal, 1 << 16)
         return self.shown[: self.shown.rindex(words.encode())].decode(errors="replace") + words
 
+    # However the lesson ends, it has to leave the terminal as it found it.
+    def expect_exit(self, code):
+        assert self.child.wait(timeout=60) == code
+        assert termios.tcgetattr(self.device) == self.first_modes
+
     # Asks for the map, and returns each throw after Flatsay's, as in "Doily 20".
     def finish(self):
         self.type("map\n\x04")
         throws = re.findall(r"(\w+), eroded at (\d+)°", self.read_to("Class dismissed"))
-        assert self.child.wait(timeout=60) == 0
+        self.expect_exit(0)
         return [f"{island} {angle}" for island, angle in dict.fromkeys(throws)][1:]
