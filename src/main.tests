@@ -1133,3 +1133,25 @@ test "Ctrl-C interrupts the lesson even while an unfinished line is being droppe
   preferences = Preferences { stills: true, color: false, pause_percent: 0 }
   expect in_class(preferences, [], raw_keys: "doi\u{3}") fails Interrupted {}
 }
+
+const sheep_question = "Which one: The Eleven, Second Post, Bannock, Skillet, Doily, Knobble?\n"
+
+test "first letters that fit several listed names get the question again" with scenarios {
+  printed = transcript("where are the sheep\ns\nS, please\nse\nmap\n", seed: 7)
+  expect throws(printed) == ["Flatsay 23"] and printed.count(" CHAIN, ") == 1
+  expect printed.contains("{sheep_question}{first_prompt}".repeat(3))
+    and printed.count("Which one") == 3
+  expect caption_of(trip_boards(printed)[0]).starts_with("To Second Post: 47 miles, 282 minutes.")
+  expect throws(transcript("where are the sheep\ns\ns 30\nmap\n", seed: 7))[1..] == ["Skillet 30"]
+}
+
+test "a slip in answering \"Which one\" can be put right" with scenarios {
+  slips = each(1, 3)
+  printed = transcript("where are the sheep\n{"banock\n".repeat(slips)}bannock\nmap\n", seed: 7)
+  expect throws(printed) == ["Flatsay 23"] and printed.count(" CHAIN, ") == 1
+
+  refusal = "That isn't on the syllabus. One island, one angle, or both, please.\n"
+  expect printed.count("{refusal}{sheep_question}{first_prompt}") == slips
+  expect trip_boards(printed).size == 6
+  expect trip_boards(printed) == trip_boards(transcript("visit bannock\nmap\n", seed: 7))
+}
