@@ -137,9 +137,14 @@ spec fn adds_throw(before: Archipelago, after: Archipelago, suggestion: Suggesti
     }
 }
 
-// An answer to "Which one" never throws, ends the lesson or changes what the giants will choose.
+// How many of the places in "Which one" a line fits.
+fn fits(lesson: Lesson, line: Str) -> Int {
+  lesson.listed.count(place => names.is_start_of(names.words_in(line), place))
+}
+
+// A line that fits any listed name never throws, ends the lesson or changes the giants' choices.
 pub fn answer_is_harmless(take lesson: Lesson, line: Str) -> ProofOnly<Bool> {
-  require lesson.listed.count(place => names.is_start_of(names.words_in(line), place)) == 1
+  require fits(lesson, line) >= 1
   claim result
 
   spec before = lesson
@@ -148,6 +153,16 @@ pub fn answer_is_harmless(take lesson: Lesson, line: Str) -> ProofOnly<Bool> {
     outcome is :trip(_) | :remark(_)
       and identical(lesson, Lesson { ..before, listed: lesson.listed })
   )
+}
+
+// A failed try at an answer changes nothing, so the next line is read just as that one was.
+pub fn question_stays_open(take lesson: Lesson, line: Str) -> ProofOnly<Bool> {
+  require fits(lesson, line) > 1 or (fits(lesson, line) == 0 and requests.parse(line) is :unclear)
+  claim result
+
+  spec before = lesson
+  outcome = lesson.answer(lesson.read(line))
+  proof_only(outcome is :remark(_) and identical(lesson, before))
 }
 
 // Two lessons that differ only in Flatsay's angle, and in the places that they've listed.
