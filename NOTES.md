@@ -1,12 +1,7 @@
 # Notes
 
 ## Open questions
-- `--flatsay` takes only 15° to 32°. At any other angle Flatsay leaves three islets or fewer, so the
-  pub lands whole, which rule 4 forbids. Should there be a lesson, and an ending, with a whole pub?
-- First letters that fit two listed names aren't an answer to `Which one`, so they're read as usual,
-  and may throw. After `where are the sheep`, `s` throws Skillet if Second Post is listed too, and
-  visits it if not. The list depends on Flatsay's angle, so there the same line can be a throw at one
-  angle and a trip at another. Should such letters get the question again?
+None.
 
 ## What must always hold
 1. No sheep, building or resident is ever lost or counted twice, whatever is thrown and however.
@@ -26,8 +21,8 @@
     are the same, whatever trips come between. A line that asks for a trip never throws.
 11. Nobody on a trip is surprised, and the giants say nothing during one.
 12. A lesson that's given with `--flatsay` throws Flatsay at that angle, and the giants' other choices
-    are as they would have been without it.
-13. An answer to `Which one` never throws.
+    are as they would have been without it, given the same suggestions.
+13. While `Which one` is open, a line that fits any listed name never throws.
 14. On a terminal, neither a bare Enter nor an unfinished line changes what happens at a prompt, if it
     was typed during a throw, a trip or a page, whatever the pauses.
 15. However the lesson ends, it leaves the terminal as it found it.
@@ -86,6 +81,9 @@
   "Dr.Rendall" and "light-house" are both found.
 - An answer to `Which one` is read from the start of a listed name, so `pub` isn't one for Left Pub.
   It wins over any other reading of the line, so `do` visits Doily if that's listed.
+- First letters that fit several listed names get the same question again, and so does a line that
+  isn't on the syllabus, after its refusal. Any other line closes the question, even `help` or a bad
+  angle.
 - A trip's crossing shows and names the chain's nearer islets, and none beyond. Knobble and unthrown
   islands have no crossing, and a thrown island has one even if it's in one piece.
 - Each of the 25 rows has its own scene, with its building or pitch, an `@` for each of its sheep, its

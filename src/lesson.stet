@@ -67,12 +67,14 @@ fn Lesson.follow(edit self, suggestion: Suggestion) -> Outcome {
   :thrown
 }
 
+fn Lesson.question(self) -> Text { "Which one: {@listed.join(", ")}?" }
+
 fn Lesson.visit(edit self, name: [Word]) -> Outcome {
   match trips.look_up(@sea, name) {
     :found(trip) => :trip(trip)
     :several(places) => {
       @listed = places
-      :remark("Which one: {places.join(", ")}?")
+      :remark(@question())
     }
     :missing => :remark("That isn't in the register. A place, a building or a resident, please.")
   }
@@ -98,13 +100,14 @@ pub fn Lesson.answer(edit self, request: Request) -> Outcome {
   claim (result is :finished)
     == (request is :finish or (request == :throw(Suggestion {}) and (old self).is_over()))
 
-  // "Which one" is open for just the line after it.
+  // "Which one" stays open for just as long as the lines after it are ambiguous or unclear.
   claim match request {
     :visit(name) if trips.look_up(old @sea, name) is :several(places) => @listed == places
+    :ambiguous | :unclear => @listed == old @listed
     else => @listed.is_empty()
   }
 
-  @listed.clear()
+  if request is not :ambiguous | :unclear { @listed.clear() }
   match request {
     :throw(suggestion) => @follow(suggestion)
     :visit(name) => @visit(name)
@@ -113,9 +116,13 @@ pub fn Lesson.answer(edit self, request: Request) -> Outcome {
     :knobble => :remark("Knobble is the wrong shape for erosion. It would go straight in.")
     :giants => :remark("Sea stacks. We have been over this.")
     :bad_angle => :remark("Erosion takes place at a whole number of degrees, from 1 to 89.")
-    :unclear => :remark("That isn't on the syllabus. One island, one angle, or both, please.")
+    :ambiguous => :remark(@question())
+    :unclear if @listed.is_empty() => :remark(refusal)
+    :unclear => :remark("{refusal}\n{@question()}")
   }
 }
+
+const refusal = "That isn't on the syllabus. One island, one angle, or both, please."
 
 const help = "Name an island, an angle from 1 to 89, or both, and nature will do the rest. Islands erode best at about 20°, with the forefinger along the coast. For a field trip, type \"visit\" or \"where is\", and a place, a building or a resident."
 
@@ -229,5 +236,22 @@ test "each place that can be listed is visited by its name, however the islands 
       lesson.listed = places.map(other => other.name)
       expect lesson.answer(lesson.read(place.name)) == :trip(Trip { place, lots: place.lots })
     }
+  }
+}
+
+test "no first letters of a listed name throw, even after a slip" {
+  set_time_limit(120s)
+  var lesson = Lesson.new(1, each(15..=32))
+  for island in ["doily", "bannock", "skillet"] {
+    places = lesson.sea.places().map(place => place.name)
+    for name in places {
+      for size in 1..=name.size {
+        lesson.listed = places
+        expect lesson.answer(lesson.read("xyzzy")) is :remark(_)
+        expect lesson.answer(lesson.read(name[..size])) is :trip(_) or lesson.listed == places
+      }
+    }
+
+    expect lesson.answer(lesson.read("{island} 20")) == :thrown
   }
 }

@@ -934,20 +934,17 @@ test "an island's name is a trip straight after \"Which one\", and a throw after
 test "after \"Which one\", a line that isn't an answer is read as usual" with scenarios {
   expect throws(transcript("where are the sheep\ndoily 30\nmap\n", seed: 7))[1..] == ["Doily 30"]
 
-  // "s" fits both Second Post and Skillet.
-  line = each("", "s", "throw bannock", "post", "?", "map")
-  question = "Which one: The Eleven, Second Post, Bannock, Skillet, Doily, Knobble?"
+  line = each("", "s 30", "throw bannock", "doily 90", "giants", "?", "map")
   expect transcript("where are the sheep\n{line}\nmap\n", seed: 7)
-      .replace("{question}\n{first_prompt}", "")
+      .replace("{sheep_question}{first_prompt}", "")
     == transcript("{line}\nmap\n", seed: 7)
 }
 
-test "only the line straight after \"Which one\" can answer it" with scenarios {
-  between = each("help", "xyzzy", "", "visit atlantis", "visit sheep")
+test "a line that's read as usual closes \"Which one\"" with scenarios {
+  between = each("help", "90", "knobble", "giants", "flatsay", "", "visit atlantis", "visit sheep")
   printed = transcript("visit the pub\n{between}\nleft pub\nmap\n", seed: 7)
   expect trip_boards(printed).is_empty()
-  expect printed.count("That isn't on the syllabus. One island, one angle, or both, please.")
-    == if between == "xyzzy" { 2 } else { 1 }
+  expect printed.count("That isn't on the syllabus. One island, one angle, or both, please.") == 1
 }
 
 test "\"Which one\" can be answered at the last prompt" with scenarios {
@@ -1146,8 +1143,8 @@ test "first letters that fit several listed names get the question again" with s
 }
 
 test "a slip in answering \"Which one\" can be put right" with scenarios {
-  slips = each(1, 3)
-  printed = transcript("where are the sheep\n{"banock\n".repeat(slips)}bannock\nmap\n", seed: 7)
+  (slip, slips) = (each("banock\n", "post\n", "xyzzy\n"), each(1, 3))
+  printed = transcript("where are the sheep\n{slip.repeat(slips)}bannock\nmap\n", seed: 7)
   expect throws(printed) == ["Flatsay 23"] and printed.count(" CHAIN, ") == 1
 
   refusal = "That isn't on the syllabus. One island, one angle, or both, please.\n"

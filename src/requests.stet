@@ -14,6 +14,7 @@ pub type Request =
   | knobble  // It can't be thrown.
   | giants   // Somebody has mentioned them.
   | bad_angle
+  | ambiguous  // It fits several of the places in "Which one".
   | unclear
 
 // Either kind of word is passed over in a suggestion, but only a go-ahead means anything by itself.
@@ -66,16 +67,23 @@ fn parse_visit(line: Str) -> Request? {
   if name.any(word => word.letters is "giant" | "giants") { :giants } else { :visit(name) }
 }
 
-// Reads a line as an answer to "Which one", and returns none unless it fits just one of the places.
+// Reads a line as an answer to "Which one", and returns none if it fits none of the places.
 pub fn parse_answer(line: Str, places: [Text]) -> Request? {
   spec fits = places.count(place => names.is_start_of(names.words_in(line), place))
-  claim if fits == 1 { result is some(:visit(_)) } else { result is none }
+  claim match fits {
+    0 => result is none
+    1 => result is some(:visit(_))
+    else => result is some(:ambiguous)
+  }
 
   if places.is_empty() { return none }
 
   name = names.words_in(line)
-  [place] = places.filter(place => names.is_start_of(name, place)) else return none
-  :visit(names.words_in(place))
+  match places.filter(place => names.is_start_of(name, place)) {
+    [] => none
+    [place] => :visit(names.words_in(place))
+    else => :ambiguous
+  }
 }
 
 pub fn parse(line: Str) -> Request {

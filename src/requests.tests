@@ -158,13 +158,16 @@ test "a listed name, or first letters that fit only one, is read as a visit to t
   expect parse_answer(line, listed) == parse("visit {place}")
 }
 
+test "first letters that fit several listed names are ambiguous" {
+  expect parse_answer(each("l", "L, please", "the l?"), listed) == :ambiguous
+}
+
 test "no other line is an answer" {
   line = each(
     "",
     "?",
     "the",
     "please",
-    "l",
     "pub",
     "end",
     "left pubs",
