@@ -1152,3 +1152,13 @@ test "a slip in answering \"Which one\" can be put right" with scenarios {
   expect trip_boards(printed).size == 6
   expect trip_boards(printed) == trip_boards(transcript("visit bannock\nmap\n", seed: 7))
 }
+
+test "Miss Pym's post goes by hand to the cottage if that's on her islet" with scenarios {
+  (options, words) = each(
+    ("", "Next door, by sea. Next door, by hand."),
+    ("--flatsay 18", "Next door, by sea. Next door, by hand."),
+    ("--flatsay 20", "Next door, by sea. Next door, by sea."),
+    ("--flatsay 30", "Next door, by hand. The bar, by sea."),
+  )
+  expect transcript("visit pym\nmap\n", seed: 7, options: options).contains(words)
+}
