@@ -89,3 +89,17 @@ test "the post only goes next door by sea if the pub has been left behind" {
   frames = frames_of(Place { name: "", lots }, :post_office)
   expect frames.all(frame => text_of(frame).contains(words))
 }
+
+test "however Flatsay is thrown, the post goes by hand just where the register has no sea between" {
+  places = archipelago.Archipelago.new(each(15..=32)).places()
+  place = places.first_where(found => found.lots.has(:post_office)) else panic("no post office")
+  said = lines_of(frames_of(place, :post_office)[0])[0]
+
+  // She tells of her two neighbors from west to east, or else of both halves of the pub.
+  addresses: List<Lot> = [:right_pub, if said.contains("The bar") { :left_pub } else { :cottage }]
+  ways = said.split_text(", by ").list()[1..].map(rest => "{rest.cut('.').0}")
+  expect ways.size == 2
+  for at, lot in addresses {
+    expect ways[at] == if place.lots.has(lot) { "hand" } else { "sea" }
+  }
+}
