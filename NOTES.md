@@ -89,7 +89,8 @@ None.
 - Each of the 25 rows has its own scene, with its building or pitch, an `@` for each of its sheep, its
   residents by name, and nobody else. The ground ends in the sea only where the place does.
 - A scene's caption blames erosion, and changes once its island has been thrown. The cricketers are
-  only parted if their pitch is. Miss Pym's post goes next door by hand if she shares Right Pub.
+  only parted if their pitch is. Miss Pym's post goes by hand on her own islet, and by sea to any
+  other.
 - Every board of a trip has `FIELD TRIP` and the register's year on its top rail, and counts the whole
   place on its bottom rail. One resident, one building and half a building take the singular.
 - A trip starts on a washed board, and leaves no smears on the next throw. A scene's still has no

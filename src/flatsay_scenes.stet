@@ -135,6 +135,8 @@ fn post_office(place: Place) -> Scene {
     script: Script {
       line: if place.lots.has(:right_pub) {
         "Next door, by hand. The bar, by sea."
+      } else if place.lots.has(:cottage) {
+        "Next door, by sea. Next door, by hand."
       } else {
         "Next door, by sea. Next door, by sea."
       },
