@@ -1162,3 +1162,10 @@ test "Miss Pym's post goes by hand to the cottage if that's on her islet" with s
   )
   expect transcript("visit pym\nmap\n", seed: 7, options: options).contains(words)
 }
+
+test "the map has the ferry's line even if the pub's halves are 4 miles apart" with scenarios {
+  (angle, words, mile) = each((15, "= 4", 32), (30, "= 4", 42), (20, "=== 7", 43))
+  printed = transcript("map\n", seed: 7, options: "--flatsay {angle}")
+  expect printed.contains("ferry \\__/ {words} ▒]▒ Right Pub")
+  expect mapped(printed.lines(), :flatsay).has((mile, ']'))
+}
