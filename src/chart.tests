@@ -115,6 +115,17 @@ test "the timetable links the halves of the pub, as far apart as they are on the
   }
 }
 
+test "however the lesson ends, the ferry's line runs from the boat to the right half of the pub" {
+  set_time_limit(120s)
+  for sea in endings(each(15..=32)) {
+    lines = lines_of(frame(sea))
+    (_, some(route)) =
+      lines[row_with(lines, "▒ Right Pub")].cut_text(` ferry \__/ `) else panic("no boat")
+    [line, _, islet, ..] = route.words().list() else panic("nothing follows the boat")
+    expect line == "=".repeat(line.size) and islet == "▒]▒"
+  }
+}
+
 test "a gap of 4 miles isn't labeled as .4" {
   lines = lines_of(frame(Archipelago.new(23)))
   expect lines[row_with(lines, "Second Post")].contains(" 4 ▒⌂▒ Second Post")
