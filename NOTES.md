@@ -26,6 +26,7 @@ None.
 14. On a terminal, neither a bare Enter nor an unfinished line changes what happens at a prompt, if it
     was typed during a throw, a trip or a page, whatever the pauses.
 15. However the lesson ends, it leaves the terminal as it found it.
+16. The map always draws the ferry's line between the halves of the pub.
 
 ## Other rules
 - Frames are whole lines, and the program never takes over the screen. No key takes effect before

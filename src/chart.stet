@@ -66,14 +66,17 @@ fn draw_chain(edit picture: Picture, chain: Chain, first_y: Int, south: Int) {
     x = origin_x + chain.mile(at)
     y = first_y + at * south
     is_pub = chain.island == :flatsay and (at == left_pub_at or at == right_pub_at)
+
+    // The first space keeps the dotted line from passing for a decimal point.
+    gap = " {islet.gap} "
     if is_pub and at == right_pub_at {
-      picture.write(x - islet.gap - 12, y, " ferry \\__/ {"=".repeat(islet.gap)}", :pink)
+      // The label and the shore cover the end of the line, so it has to reach back past them.
+      length = max(islet.gap, gap.size + 2)
+      picture.write(x - length - 12, y, " ferry \\__/ {"=".repeat(length)}", :pink)
     } else if at > 0 {
       picture.write(x - islet.gap, y, ".".repeat(islet.gap), :blue)
     }
 
-    // The first space keeps the dotted line from passing for a decimal point.
-    gap = " {islet.gap} "
     picture.write(x - 1 - gap.size, y, gap, :yellow)
     sketches.draw_far_islet(edit picture, x, y, islet.first_lot())
     picture.write(x + 2, y, " {chain.islet_name(at)} ", if is_pub { :pink } else { :white })
