@@ -34,12 +34,12 @@ pub Classroom is Console {
 
 pub Classroom is Stdin {
   // Nobody types during a wait, so a read that finds nothing lasts until its time is up.
-  fn read(edit self, _max_bytes: Int) -> Stdin.read {
+  fn read(edit self, max_bytes: Int) -> Stdin.read {
     line_end = @unread.find('\n')
     if @unread.is_empty() or (line_end is none and @mode != :raw) { return :timed_out }
 
     end = line_end else (@unread.size - 1)
-    rest = @unread.split_off(end + 1)
+    rest = @unread.split_off(min(end + 1, max_bytes))
     :ok(replace(edit @unread, rest))
   }
 
