@@ -1,4 +1,4 @@
-import ./helpers { expect_calm, islet_names, lines_of, text_of }
+import ./helpers { expect_calm, islet_names, lines_of, opening_for, text_of }
 import ./islands { Island, Resident }
 
 fn stills(sea: Archipelago) -> List<Frame> { latest_throw(sea, 0).filter(frame => frame.is_still) }
@@ -44,7 +44,7 @@ test "every caption of every throw fits beside the lecturer" {
   set_time_limit(120s)
   island = each(islands.Island.all[1..])
   for angle in 1..=89 {
-    var sea = Archipelago.new(15 + angle % 18)
+    var sea = Archipelago.new(opening_for(angle))
     sea.throw(island, angle)
     for frame in latest_throw(sea, seed: angle) {
       expect board.caption_lines(frame.caption).size <= board.caption_height
@@ -72,7 +72,7 @@ fn every_throw() -> List<Archipelago> {
   for angle in 15..=32 { seas.push(Archipelago.new(angle)) }
   for island in Island.all[1..] {
     for angle in 1..=89 {
-      var sea = Archipelago.new(15 + angle % 18)
+      var sea = Archipelago.new(opening_for(angle))
       others = sea.whole_islands().filter(other => other != island)
       for other in others[..angle % 3] { sea.throw(other, 90 - angle) }
       sea.throw(island, angle)

@@ -1,5 +1,5 @@
 // What the tests of several pages share.
-import ./archipelago { Archipelago }
+import ./archipelago { Archipelago, OpeningAngle }
 import ./board { Frame }
 import ./chalk
 import ./pages { Booklet }
@@ -20,10 +20,13 @@ pub fn cells(line: Str) -> List<Text> {
   line.split_text("  ").list().filter(cell => not cell.is_blank()).map(cell => "{cell.trim()}")
 }
 
+// An angle for Flatsay to go with a later throw's. Any eighteen angles in a row cover all of them.
+pub fn opening_for(angle: Angle) -> OpeningAngle { 15 + angle % 18 }
+
 // Every way that a lesson can end if the class always asks for this angle: the islands in any
-// order, and any number of them. Eighteen angles in a row also cover all of Flatsay's.
+// order, and any number of them.
 pub fn endings(angle: Angle) -> List<Archipelago> {
-  var seas: List<Archipelago> = [Archipelago.new(15 + angle % 18)], at = 0
+  var seas: List<Archipelago> = [Archipelago.new(opening_for(angle))], at = 0
   while at < seas.size {
     for island in seas[at].whole_islands() {
       var sea = copy seas[at]

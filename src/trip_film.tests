@@ -1,5 +1,5 @@
 import ./board { Board }
-import ./helpers { cells, expect_calm, lines_of, text_of }
+import ./helpers { cells, expect_calm, lines_of, opening_for, text_of }
 import ./islands { Island, Lot, Resident }
 import ./chart
 import ./names
@@ -13,9 +13,9 @@ fn trip_to(sea: Archipelago, name: Str) -> List<Frame> {
 
 fn stills_of(film: [Frame]) -> List<Frame> { film.filter(frame => frame.is_still) }
 
-// Every island at this angle, with some still unthrown. Eighteen angles in a row cover Flatsay's.
+// Every island at this angle, with some still unthrown.
 fn sea_at(angle: skipping.Angle, throws: Size) -> Archipelago {
-  var sea = Archipelago.new(15 + angle % 18)
+  var sea = Archipelago.new(opening_for(angle))
   for at in 0..throws { sea.throw(Island.all[1 + (angle + at) % 3], angle) }
   sea
 }
