@@ -80,26 +80,23 @@ test "the cricketers are only parted if their pitch is" {
   expect frames_of(alone(lot), lot)[0].caption.contains("parted")
 }
 
-test "the post only goes next door by sea if the pub has been left behind" {
-  (lots, words) = each<(List<Lot>, Str)>(
-    ([:post_office], "Next door, by sea."),
-    ([:post_office, :cottage], "Next door, by sea."),
-    ([:right_pub, :post_office, :cottage], "Next door, by hand. The bar, by sea."),
-  )
-  frames = frames_of(Place { name: "", lots }, :post_office)
-  expect frames.all(frame => text_of(frame).contains(words))
+fn way_to(lot: Lot, from: Place) -> Text {
+  if from.lots.has(lot) { "by hand" } else { "by sea" }
 }
 
 test "however Flatsay is thrown, the post goes by hand just where the register has no sea between" {
   places = archipelago.Archipelago.new(each(15..=32)).places()
   place = places.first_where(found => found.lots.has(:post_office)) else panic("no post office")
-  said = lines_of(frames_of(place, :post_office)[0])[0]
 
   // She tells of her two neighbors from west to east, or else of both halves of the pub.
-  addresses: List<Lot> = [:right_pub, if said.contains("The bar") { :left_pub } else { :cottage }]
-  ways = said.split_text(", by ").list()[1..].map(rest => "{rest.cut('.').0}")
-  expect ways.size == 2
-  for at, lot in addresses {
-    expect ways[at] == if place.lots.has(lot) { "hand" } else { "sea" }
+  (name, lot): (Str, Lot) = if place.lots.has(:right_pub) {
+    ("The bar", :left_pub)
+  } else {
+    ("Next door", :cottage)
+  }
+
+  said = "Next door, {way_to(:right_pub, place)}. {name}, {way_to(lot, place)}."
+  for frame in frames_of(place, :post_office) {
+    expect lines_of(frame)[0].contains(said) and lines_of(frame)[0].count(", by ") == 2
   }
 }
