@@ -1,47 +1,5 @@
-// These tests read the map as the class would, by its labels and its own ruler.
 import ./helpers { cells, endings, islet_names, lines_of, pages_of }
-
-data Mapped { name: Text, symbol: Char, mile: Int, gap_label: Int? }
-
-// The waves and the dotted lines run behind the labels.
-fn without_sea(glyphs: [Char]) -> Text {
-  var text = ""
-  for glyph in glyphs {
-    text.push_char(if glyph is '~' | '.' | '=' { ' ' } else { glyph })
-  }
-
-  text
-}
-
-// A gap's label is read with whatever touches it, as the class would read it.
-fn islet_on(lines: [Text], y: Int) -> Mapped? {
-  glyphs = lines[y].char_list()
-  shore = try glyphs.find('▒')
-  if glyphs[shore + 1] == '▒' or glyphs[shore + 2] != '▒' { return none }
-  Mapped {
-    name: cells(without_sea(glyphs[shore + 3..]))[0],
-    symbol: glyphs[shore + 1],
-    mile: shore + 1 - (lines[1].find('+') else panic("no ruler")),
-    gap_label: lines[y].cut_text("▒").0.words().last()?.to_int(),
-  }
-}
-
-fn row_with(lines: [Text], label: Str) -> Int {
-  expect lines.count(line => line.contains(label)) == 1
-  lines.find_where(line => line.contains(label)) else panic("it was just counted")
-}
-
-// A chain's islets, from the row with its title outward from the giants.
-fn chain_titled(lines: [Text], title: Str) -> List<Mapped> {
-  var y = row_with(lines, title), found = List<Mapped>()
-  outward = (y - row_with(lines, "The Two Stacks")).sign()
-  while islet_on(lines, y) is some(islet) {
-    found.push(islet)
-    y += outward
-  }
-
-  found
-}
+import ./map_reader { Mapped, chain_titled, islet_on, islets_on, row_with }
 
 test "the map labels each islet with its name, its symbol and its gap" {
   var sea = Archipelago.new(23)
@@ -77,12 +35,7 @@ test "however the lesson ends, the map has each throw's angle and islets, and no
       }
     }
 
-    var drawn = 0
-    for y in 0..lines.size {
-      if islet_on(lines, y) is not none { drawn += 1 }
-    }
-
-    expect drawn == sea.chains.sum(chain => chain.islets.size)
+    expect islets_on(lines).size == sea.chains.sum(chain => chain.islets.size)
 
     for island in Island.all {
       is_thrown = sea.chains.any(chain => chain.island == island)
@@ -129,10 +82,6 @@ test "however the lesson ends, the ferry's line runs from the boat to the right 
 test "a gap of 4 miles isn't labeled as .4" {
   lines = lines_of(frame(Archipelago.new(23)))
   expect lines[row_with(lines, "Second Post")].contains(" 4 ▒⌂▒ Second Post")
-}
-
-fn islets_on(lines: [Text]) -> List<Mapped> {
-  List.filled_by(lines.size, y => y).filter_map(y => islet_on(lines, y))
 }
 
 test "however the pages fall, each chain is whole on one, and they close on the ferry" {

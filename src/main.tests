@@ -7,6 +7,7 @@ import ./archipelago { OpeningAngle }
 import ./classroom { Classroom, is_board, is_prompt }
 import ./helpers
 import ./islands { Island, Lot, Resident }
+import ./map_reader
 import ./skipping { Angle }
 
 fn transcript(input: [u8], seed: Int = 1, options: Str = "") -> Text {
@@ -50,51 +51,28 @@ test "a line that isn't text is only unclear" with scenarios {
   expect transcript(concat([[0xff, 0x1b], "\nmap\n"])).contains("That isn't on the syllabus.")
 }
 
-// The column and symbol of each islet that's drawn on a line, from west to east.
-fn islets_on(line: Str) -> List<(Int, Char)> {
-  glyphs = line.char_list()
-  var found = List<(Int, Char)>()
-  for x in 1..glyphs.size - 1 {
-    if glyphs[x - 1] == '▒' and glyphs[x + 1] == '▒' and "☼⌂@[]\"".char_list().has(glyphs[x]) {
-      found.push((x, glyphs[x]))
-    }
-  }
-
-  found
-}
-
-fn miles_from(origin: Int, islets: [(Int, Char)]) -> List<(Int, Char)> {
-  islets.map(((x, symbol)) => (x - origin, symbol)).sorted_by(islet => islet.0)
-}
-
-// An island's islets as they were drawn after its throw, four rows above its name.
-fn watched(lines: [Str], island: Island) -> List<(Int, Char)> {
+// The mile and symbol of each of an island's islets after its throw, four rows above its name.
+fn watched(printed: Str, island: Island) -> List<(Int, Char)> {
+  lines = printed.lines()
   at = lines.find_where(line => line.contains("{island.title}, eroded at")) else panic("not thrown")
   origin = lines[at - 2].char_list().find('|') else panic("no measure")
-  miles_from(origin, islets_on(lines[at - 4]))
+  map_reader.symbols_on(lines[at - 4]).map(((x, symbol)) => (x - origin, symbol))
 }
 
-// Its islets on the map, which are the unbroken run of rows around the chain's name.
-fn mapped(lines: [Str], island: Island) -> List<(Int, Char)> {
-  name = "{island.title.upper_ascii()} CHAIN"
-  var top = lines.find_where(line => line.contains(name)) else panic("not on the map")
-  var bottom = top
-  while not islets_on(lines[top - 1]).is_empty() { top -= 1 }
-  while not islets_on(lines[bottom + 1]).is_empty() { bottom += 1 }
-
-  ruler = lines.last_where(line => line.contains("+---------+")) else panic("no ruler")
-  origin = ruler.char_list().find('+') else panic("no ruler")
-  miles_from(origin, lines[top..bottom + 1].flat_map(line => islets_on(line)))
+// The same, from the map.
+fn mapped(printed: Str, island: Island) -> List<(Int, Char)> {
+  map = printed.split_text("╔").last() else panic("a split has a part")
+  map_reader.chain_titled(picture_of(map), "{island.title.upper_ascii()} CHAIN")
+    .map(islet => (islet.mile, islet.symbol))
 }
 
 test "the map has the islets that were watched, at the same miles" (angles: [Angle; 3], seed: Int)
     with scenarios {
   set_time_limit(120s)
   printed = transcript("skillet {angles[0]}\ndoily {angles[1]}\nbannock {angles[2]}\n", seed)
-  lines = printed.lines()
   for island in Island.all {
-    expect not watched(lines, island).is_empty()
-    expect mapped(lines, island) == watched(lines, island)
+    expect not watched(printed, island).is_empty()
+    expect mapped(printed, island) == watched(printed, island)
   }
 }
 
@@ -491,10 +469,13 @@ fn turn_pages(lesson: HostProcess, rows: Int) -> List<Text> {
   pages + [page_in_view(lesson, rows)]
 }
 
-// The lines between a page's top rail and its caption.
+// The lines between a board's top rail and its caption, without the frame at their ends.
 fn picture_of(page: Str) -> List<Text> {
   lines = page.lines()
-  lines[1..lines.size - 4].map(line => "{line}")
+  lines[1..lines.size - 4].map(line => {
+    inside = line.strip_prefix("║")?.strip_suffix("║") else panic("no frame")
+    "{inside}"
+  })
 }
 
 test "at 80 by 24, the whole ending can be read without scrolling back" with scenarios {
@@ -509,7 +490,7 @@ test "at 80 by 24, the whole ending can be read without scrolling back" with sce
     expect roll[roll.size - 1].words().list().join(" ").contains("In all 38 18 29 residents")
 
     map = pages[roll.size..]
-    expect map.sum(page => page.lines().sum(line => islets_on(line).size)) == 18
+    expect map.sum(page => map_reader.islets_on(picture_of(page)).size) == 18
     for words in [
       "+---------+",
       "☼ light",
@@ -535,7 +516,7 @@ fn piped_ending(typed: Str) -> List<Text> {
 fn facts_on(pages: [Text]) -> List<Text> {
   pages
     .flat_map(page => picture_of(page)[if page.contains("THE REGISTER") { 1 } else { 3 }..])
-    .filter(line => not line.trim_prefix("║").trim_suffix("║").trim_chars(sea_marks).is_empty())
+    .filter(line => not line.trim_chars(sea_marks).is_empty())
     .sorted()
 }
 
@@ -850,7 +831,7 @@ test "at --flatsay 20, the captions, the map and the timetable follow that throw
   expect opening.contains("15, 12, 9, 7, 5, 4 miles")
 
   expect printed.contains("FLATSAY CHAIN, 20°") and printed.contains("4 ▒⌂▒ Gunn's End")
-  expect mapped(printed.lines(), :flatsay).last() == (52, '⌂')
+  expect mapped(printed, :flatsay).last() == (52, '⌂')
   (_, some(timetable)) = printed.cut_text("7 miles, 42 minutes") else panic("no timetable")
   expect timetable.lines()[2].contains("15:00 > 15:42")
 }
@@ -890,7 +871,7 @@ test "--flatsay is thrown as it's given, and the giants' later choices are the s
   typed = each("", "doily\nvisit the pub\n40\n")
   printed = transcript(typed, seed, options: "--flatsay {angle}")
   expect throws(printed) == ["Flatsay {angle}"] + throws(transcript(typed, seed))[1..]
-  expect mapped(printed.lines(), :flatsay) == watched(printed.lines(), :flatsay)
+  expect mapped(printed, :flatsay) == watched(printed, :flatsay)
 }
 
 test "a --flatsay that can't be used says what's wanted, and starts no lesson" with scenarios {
@@ -1167,5 +1148,5 @@ test "the map has the ferry's line even if the pub's halves are 4 miles apart" w
   (angle, words, mile) = each((15, "= 4", 32), (30, "= 4", 42), (20, "=== 7", 43))
   printed = transcript("map\n", seed: 7, options: "--flatsay {angle}")
   expect printed.contains("ferry \\__/ {words} ▒]▒ Right Pub")
-  expect mapped(printed.lines(), :flatsay).has((mile, ']'))
+  expect mapped(printed, :flatsay).has((mile, ']'))
 }

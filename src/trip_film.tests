@@ -2,6 +2,7 @@ import ./board { Board }
 import ./helpers { cells, expect_calm, lines_of, opening_for, text_of }
 import ./islands { Island, Lot, Resident }
 import ./chart
+import ./map_reader
 import ./names
 import ./register
 import ./skipping
@@ -53,17 +54,10 @@ fn rail_for(rows: [List<Text>]) -> Text {
   "{rows[0][0]}: {sheep} sheep, {here}, {people} resident{if people == 1 { "" } else { "s" }} · Elsewhere: {38 - sheep}, {away}, {29 - people}"
 }
 
-// Measures an islet with the map's own ruler. Any other place isn't drawn as an islet.
-fn mile_on_map(sea: Archipelago, place: Str) -> Int? {
-  lines = lines_of(chart.frame(sea))
-  line = try lines.first_where(line => line.contains("▒ {place} ") and not line.contains("▒▒"))
-  origin = lines[1].char_list().find('+') else panic("no ruler")
-  line.cut_text("▒ {place} ").0.char_count() - 1 - origin
-}
-
 test "a trip finds what the register has at a place, as far away as the map says" {
   set_time_limit(120s)
   sea = sea_at(each(1..=89), throws: each(1, 3))
+  islets = map_reader.islets_on(lines_of(chart.frame(sea)))
   for rows in registered(sea) {
     place = rows[0][0]
     film = trip_to(sea, place)
@@ -73,7 +67,7 @@ test "a trip finds what the register has at a place, as far away as the map says
     expect film[0].rows().all(row => row.size == 80) and film[0].rows().size == 22
 
     var stills = stills_of(film)
-    if mile_on_map(sea, place) is some(mile) {
+    if islets.first_where(islet => islet.name == place)?.mile is some(mile) {
       expect stills.remove(0).caption.starts_with("To {place}: {mile} miles, {6 * mile} minutes. ")
     }
 
