@@ -5,14 +5,25 @@ import tasks
 import server/scenarios { HostProcess, run_command, start_command }
 import ./archipelago { OpeningAngle }
 import ./classroom { Classroom, is_board, is_prompt }
+import ./end_to_end/reading {
+  boards, caption_of, escape, first_prompt, has_smears, last_prompt, lesson_boards, mapped,
+  not_registered, page_prompt, picture_of, rail_of, refusal, residents_on, sheep_question, throws,
+  trip_boards, watched,
+}
 import ./helpers
 import ./islands { Island, Lot, Resident }
 import ./map_reader
 import ./skipping { Angle }
 
-fn transcript(input: [u8], seed: Int = 1, options: Str = "") -> Text {
+pub const three_throws = "skillet 80\ndoily 20\nbannock 20\n"
+
+// Runs a scene on a simulated machine, where the program is a command.
+pub fn on_machine(scene: fn()) { scenarios.run(main, autostart: false, scene) }
+
+// All that a piped lesson prints.
+pub fn transcript(input: [u8], seed: Int = 1, options: Str = "") -> Text {
   var printed = ""
-  scenarios.run(main, autostart: false, () => {
+  on_machine(() => {
     run = run_command("--seed={seed} {options}", input: input)
     expect run.exit_code == 0 and run.stderr == ""
     printed = run.stdout
@@ -21,22 +32,42 @@ fn transcript(input: [u8], seed: Int = 1, options: Str = "") -> Text {
   printed
 }
 
-// Each throw that was shown, as in "Doily 20".
-fn throws(printed: Str) -> List<Text> {
-  var seen = List<Text>()
-  for line in printed.lines() {
-    (before, some(after)) = line.cut_text(", eroded at ") else continue
-    island = Island.all.first_where(island => before.ends_with(island.title)) else panic("no name")
-    seen.push_unique("{island.title} {after.cut_text("°").0}")
+// Starts a lesson on a terminal with this many rows.
+pub fn start_lesson(rows: Int, mode: Str = "--stills --pauses 0") -> HostProcess {
+  lesson = start_command("NO_COLOR=1 --seed=7 {mode}", has_terminal: true)
+  lesson.resize(80, rows)
+  lesson
+}
+
+// The last board, which has to be in a window of this height with the cursor's line below it.
+pub fn page_in_view(lesson: HostProcess, rows: Int) -> Text {
+  printed = lesson.stdout().replace("{escape}[G", "")
+  in_view = printed.lines().last_items(rows - 1).join("\n")
+  expect in_view.contains("╔")
+
+  top = in_view.split_text("╔").last() else panic("a split has a part")
+  (inside, some(below)) = top.cut_text("╝") else panic("no bottom rail")
+  expect below == if lesson.exit_code() is none { "\n{page_prompt}" } else { "" }
+  "╔{inside}╝"
+}
+
+// Presses Enter at each page, and returns all of the pages.
+pub fn turn_pages(lesson: HostProcess, rows: Int) -> List<Text> {
+  var pages = List<Text>()
+  while lesson.wait_for_exit(1h) is none {
+    pages.push(page_in_view(lesson, rows))
+    expect pages.size < 10
+    lesson.type_text("\n")
   }
 
-  seen
+  expect lesson.exit_code() == 0
+  pages + [page_in_view(lesson, rows)]
 }
 
 test "suggestions are followed, and other lines throw nothing" with scenarios {
   printed = transcript("doily 33\natlantis\ndoily\nskillet 90\n70 bannock\nmap\n")
   expect throws(printed)[1..] == ["Doily 33", "Bannock 70"]
-  expect printed.contains("That isn't on the syllabus.")
+  expect printed.contains(refusal)
   expect printed.contains("Doily has been eroded already.")
   expect printed.contains("from 1 to 89")
 }
@@ -48,22 +79,7 @@ test "with no input the lesson continues to its end, and a seed repeats it" with
 }
 
 test "a line that isn't text is only unclear" with scenarios {
-  expect transcript(concat([[0xff, 0x1b], "\nmap\n"])).contains("That isn't on the syllabus.")
-}
-
-// The mile and symbol of each of an island's islets after its throw, four rows above its name.
-fn watched(printed: Str, island: Island) -> List<(Int, Char)> {
-  lines = printed.lines()
-  at = lines.find_where(line => line.contains("{island.title}, eroded at")) else panic("not thrown")
-  origin = lines[at - 2].char_list().find('|') else panic("no measure")
-  map_reader.symbols_on(lines[at - 4]).map(((x, symbol)) => (x - origin, symbol))
-}
-
-// The same, from the map.
-fn mapped(printed: Str, island: Island) -> List<(Int, Char)> {
-  map = printed.split_text("╔").last() else panic("a split has a part")
-  map_reader.chain_titled(picture_of(map), "{island.title.upper_ascii()} CHAIN")
-    .map(islet => (islet.mile, islet.symbol))
+  expect transcript(concat([[0xff, 0x1b], "\nmap\n"])).contains(refusal)
 }
 
 test "the map has the islets that were watched, at the same miles" (angles: [Angle; 3], seed: Int)
@@ -105,17 +121,12 @@ test "the register has everyone and everything once, however far the lesson got"
 
 test "nobody acts surprised" (angle: Angle, seed: Int) with scenarios {
   set_time_limit(120s)
-  printed = transcript("Giants!\nwow!\nknobble\nhelp\n0\nflatsay\n{angle}\n", seed).lower_ascii()
-  for sign in ["!", "??", "surpris", "wow", "gasp", "amaz", "astonish", "heavens", "giant"] {
-    expect not printed.contains(sign)
-  }
+  helpers.expect_calm(transcript("Giants!\nwow!\nknobble\nhelp\n0\nflatsay\n{angle}\n", seed))
 }
-
-const escape = "\u{1b}"
 
 test "a pipe gets no escape codes unless it asks for color" with scenarios {
   expect not transcript("map\n").contains(escape)
-  scenarios.run(main, autostart: false, () => {
+  on_machine(() => {
     colored = run_command("--color", input: "map\n").stdout
     expect colored.contains("{escape}[48;5;235m") and not colored.contains("{escape}[22F")
   })
@@ -126,7 +137,7 @@ test "a terminal gets the animation, unless it's too small or stills were asked 
   set_time_limit(120s)
   (arguments, columns, rows, is_animated) =
     each(("", 80, 24, true), ("--stills", 80, 24, false), ("", 79, 24, false), ("", 80, 22, false))
-  scenarios.run(main, autostart: false, () => {
+  on_machine(() => {
     lesson = start_command(arguments, has_terminal: true)
     expect lesson.wait_for_exit(1s) is none  // It won't start in a window that's already narrow.
     lesson.resize(columns, rows)
@@ -156,8 +167,6 @@ test "the closing pages are dated a century for each throw" with scenarios {
   expect printed.contains("TODAY · Year {count}00 ")
 }
 
-const last_prompt = "Nothing is left to erode. Type \"visit\" and a name, or Enter for the map.\n"
-
 test "after the fourth throw, the prompt is for a trip or the map" with scenarios {
   printed = transcript("\n\n\n\n")
   expect printed.count("Any suggestions?") == 3 and printed.count(last_prompt) == 1
@@ -179,7 +188,7 @@ test "at the last prompt, a suggestion is too late, and other lines get their us
     ("knobble", "Knobble is the wrong shape for erosion. It would go straight in."),
     ("doily 90", "Erosion takes place at a whole number of degrees, from 1 to 89."),
     ("giants", "Sea stacks. We have been over this."),
-    ("xyzzy", "That isn't on the syllabus. One island, one angle, or both, please."),
+    ("xyzzy", refusal),
     ("visit atlantis", not_registered),
   )
   expect transcript("{three_throws}{line}\n")
@@ -191,13 +200,13 @@ test "the last chain can be visited, and the ending is the same" with scenarios 
   expect printed.count("There is nothing left to erode.") == 2 and printed.count(last_prompt) == 4
   [crossing, scene] = trip_boards(printed) else panic("there should be two boards")
   expect caption_of(crossing).starts_with("To The Crumb: 25 miles, 150 minutes.")
-  expect scene.starts_with("FIELD TRIP · Year 400 ") and residents_on(scene) == ["Mrs Bapp"]
+  expect scene.starts_with("╔═ FIELD TRIP · Year 400 ") and residents_on(scene) == ["Mrs Bapp"]
   expect lesson_boards(printed) == lesson_boards(transcript(three_throws, seed: 7))
 }
 
 test "on a terminal, the last prompt waits, even if Enter was pressed during the throw"
     with scenarios {
-  scenarios.run(main, autostart: false, () => {
+  on_machine(() => {
     lesson = start_lesson(24, "--stills")
     lesson.type_text(three_throws)
     while not lesson.stdout().contains("Fig. 4") { expect lesson.wait_for_exit(5s) is none }
@@ -219,7 +228,7 @@ test "what was typed is never printed back" with scenarios {
 
 test "a wrong option exits with 2, before the lesson begins" with scenarios {
   arguments = each("--giants", "--seed=x", "--pauses=-1", "doily")
-  scenarios.run(main, autostart: false, () => {
+  on_machine(() => {
     run = run_command(arguments)
     expect run.exit_code == 2 and run.stdout == "" and run.stderr.starts_with("islands: ")
   })
@@ -236,7 +245,7 @@ fn one_throw(arguments: Str, has_terminal: Bool = true) -> (Text, Duration) {
 test "NO_COLOR takes away a terminal's colors but not its animation" with scenarios {
   set_time_limit(120s)
   (arguments, is_colored) = each(("", true), ("NO_COLOR=1", false), ("NO_COLOR=1 --color", true))
-  scenarios.run(main, autostart: false, () => {
+  on_machine(() => {
     (shown, _) = one_throw(arguments)
     expect shown.contains("{escape}[22F")
     expect shown.replace("{escape}[22F", "").contains(escape) == is_colored
@@ -246,7 +255,7 @@ test "NO_COLOR takes away a terminal's colors but not its animation" with scenar
 test "--pauses scales every pause, and a pipe has none" with scenarios {
   set_time_limit(120s)
   mode = each("", "--stills")
-  scenarios.run(main, autostart: false, () => {
+  on_machine(() => {
     // Starting and exiting take a moment on the simulated machine.
     (shown, overhead) = one_throw("{mode} --pauses 0")
     expect overhead < 10ms and one_throw(mode, has_terminal: false).1 == overhead
@@ -263,7 +272,7 @@ test "--pauses scales every pause, and a pipe has none" with scenarios {
 
 test "the prompt waits for as long as it takes" with scenarios {
   set_time_limit(120s)
-  scenarios.run(main, autostart: false, () => {
+  on_machine(() => {
     lesson = start_command("--stills", has_terminal: true)
     expect lesson.wait_for_exit(24h) is none
     expect throws(lesson.terminal_output()).size == 1
@@ -275,11 +284,6 @@ test "the prompt waits for as long as it takes" with scenarios {
   })
 }
 
-// The rails have dots of their own.
-fn has_smears(printed: Str) -> Bool {
-  printed.lines().any(line => line.starts_with("║") and line.contains("·"))
-}
-
 test "the film leaves smears, and the closing pages are clean" with scenarios {
   (film_part, some(closing)) =
     transcript("map\n").cut_text("THE REGISTER") else panic("no register")
@@ -287,7 +291,7 @@ test "the film leaves smears, and the closing pages are clean" with scenarios {
 }
 
 test "with --stills, the first close-up stays up until its caption can be read" with scenarios {
-  scenarios.run(main, autostart: false, () => {
+  on_machine(() => {
     lesson = start_command("--stills", has_terminal: true)
     while not lesson.terminal_output().contains("More tea") {
       expect lesson.wait_for_exit(100ms) is none
@@ -299,21 +303,13 @@ test "with --stills, the first close-up stays up until its caption can be read" 
   })
 }
 
-// The caption of the last board that was printed, without color.
-fn last_caption(printed: Str) -> Text {
-  lines = printed.lines()
-  lines[lines.size - 4..lines.size - 1]
-    .map(line => line.trim_prefix("║").trim_suffix("║")[9..].trim())
-    .join(" ")
-}
-
 test "without animation, every caption gets 45 ms a character" with scenarios {
   set_time_limit(120s)
-  scenarios.run(main, autostart: false, () => {
+  on_machine(() => {
     lesson = start_command("NO_COLOR=1 --stills --seed=1", piped_input: "45\n", has_terminal: true)
     var shown_for = Map<Text, Duration>()
     while lesson.wait_for_exit(250ms) is none and not lesson.stdout().contains("THE REGISTER") {
-      shown_for.get_or_insert(last_caption(lesson.stdout()), 0s) += 250ms
+      shown_for.get_or_insert(caption_of(lesson.stdout()), 0s) += 250ms
     }
 
     expect shown_for.size > 40
@@ -322,7 +318,7 @@ test "without animation, every caption gets 45 ms a character" with scenarios {
 }
 
 test "Enter that's pressed during a throw doesn't answer the next prompt" with scenarios {
-  scenarios.run(main, autostart: false, () => {
+  on_machine(() => {
     lesson = start_command("--stills", has_terminal: true)
     expect lesson.wait_for_exit(2s) is none
     lesson.type_text("\n\n\n")
@@ -344,7 +340,7 @@ test "whenever it's typed during a throw, only a line with something on it is an
 
   // The lines are spread over the first throw, or all come during its last picture.
   is_late = each(false, true)
-  scenarios.run(main, autostart: false, () => {
+  on_machine(() => {
     lesson = start_command("NO_COLOR=1 {mode} --pauses 10", has_terminal: true)
     while is_late and lesson.stdout().count("“") < (if mode == "" { 2 } else { 1 }) {
       expect lesson.wait_for_exit(100ms) is none
@@ -363,7 +359,7 @@ test "whenever it's typed during a throw, only a line with something on it is an
 
 test "on a terminal, each Enter that's typed at a prompt lets the lesson continue" with scenarios {
   set_time_limit(120s)
-  scenarios.run(main, autostart: false, () => {
+  on_machine(() => {
     lesson = start_command("--stills", has_terminal: true)
     expect lesson.wait_for_exit(1h) is none
     lesson.type_text("\n\n")
@@ -378,7 +374,7 @@ test "on a terminal, each Enter that's typed at a prompt lets the lesson continu
 test "\"please do\" doesn't throw Doily" with scenarios {
   printed = transcript("please do\ndo 30\nDO\ndo bannock\nmap\n", seed: 7)
   expect throws(printed) == ["Flatsay 23"]
-  expect printed.count("That isn't on the syllabus. One island, one angle, or both, please.") == 4
+  expect printed.count(refusal) == 4
 }
 
 test "shorter and longer beginnings of Doily throw it" with scenarios {
@@ -397,7 +393,7 @@ test "a unit doesn't excuse a bad angle" with scenarios {
 }
 
 test "a window of 79 columns is refused, unless the output is piped" with scenarios {
-  scenarios.run(main, autostart: false, () => {
+  on_machine(() => {
     lesson = start_command("--seed=7 --stills", has_terminal: true)
     lesson.resize(79, 24)
     expect lesson.wait_for_exit(1s) == 2
@@ -416,7 +412,7 @@ test "a lesson starts just when its lines fit the window, and --help always work
   set_time_limit(120s)
   columns = each(1, 60, 79, 80, 81, 200)
   (arguments, piped_input) = each(("", none), ("--stills", none), ("--color", some("map\n".bytes)))
-  scenarios.run(main, autostart: false, () => {
+  on_machine(() => {
     lesson = start_command("NO_COLOR=1 {arguments}", piped_input: piped_input, has_terminal: true)
     lesson.resize(columns, 24)
     if columns >= 80 {
@@ -434,52 +430,10 @@ test "a lesson starts just when its lines fit the window, and --help always work
   })
 }
 
-const page_prompt = "Enter to turn the page."
-const three_throws = "skillet 80\ndoily 20\nbannock 20\n"
 const whole_lesson = "{three_throws}map\n"
 
-fn start_lesson(rows: Int, mode: Str = "--stills --pauses 0") -> HostProcess {
-  lesson = start_command("NO_COLOR=1 --seed=7 {mode}", has_terminal: true)
-  lesson.resize(80, rows)
-  lesson
-}
-
-// The last board, which has to be in a window of this height with the cursor's line below it.
-fn page_in_view(lesson: HostProcess, rows: Int) -> Text {
-  printed = lesson.stdout().replace("{escape}[G", "")
-  in_view = printed.lines().last_items(rows - 1).join("\n")
-  expect in_view.contains("╔")
-
-  top = in_view.split_text("╔").last() else panic("a split has a part")
-  (inside, some(below)) = top.cut_text("╝") else panic("no bottom rail")
-  expect below == if lesson.exit_code() is none { "\n{page_prompt}" } else { "" }
-  "╔{inside}╝"
-}
-
-// Presses Enter at each page, and returns all of the pages.
-fn turn_pages(lesson: HostProcess, rows: Int) -> List<Text> {
-  var pages = List<Text>()
-  while lesson.wait_for_exit(1h) is none {
-    pages.push(page_in_view(lesson, rows))
-    expect pages.size < 10
-    lesson.type_text("\n")
-  }
-
-  expect lesson.exit_code() == 0
-  pages + [page_in_view(lesson, rows)]
-}
-
-// The lines between a board's top rail and its caption, without the frame at their ends.
-fn picture_of(page: Str) -> List<Text> {
-  lines = page.lines()
-  lines[1..lines.size - 4].map(line => {
-    inside = line.strip_prefix("║")?.strip_suffix("║") else panic("no frame")
-    "{inside}"
-  })
-}
-
 test "at 80 by 24, the whole ending can be read without scrolling back" with scenarios {
-  scenarios.run(main, autostart: false, () => {
+  on_machine(() => {
     lesson = start_lesson(24)
     lesson.type_text(whole_lesson)
     pages = turn_pages(lesson, 24)
@@ -509,7 +463,10 @@ test "at 80 by 24, the whole ending can be read without scrolling back" with sce
 
 // The register and the map, as a pipe gets them.
 fn piped_ending(typed: Str) -> List<Text> {
-  transcript(typed, seed: 7).split_text("╔").list().last_items(2).map(page => "╔{page.trim()}")
+  printed = transcript(typed, seed: 7)
+  ending = copy boards(printed).last_items(2)
+  expect printed.ends_with("{ending.join("\n")}\n")
+  ending
 }
 
 // The rows of the register, the map and the timetable, without their heads or the open sea.
@@ -531,7 +488,7 @@ test "in any window, all that a pipe gets of the ending is in view once" (
   set_time_limit(120s)
   typed = angles[..each(0, 3)].map(angle => "{angle}\n").join("") + "map\n"
   expected = facts_on(piped_ending(typed))
-  scenarios.run(main, autostart: false, () => {
+  on_machine(() => {
     lesson = start_lesson(rows)
     lesson.type_text(typed)
     expect facts_on(turn_pages(lesson, max(rows, 24))) == expected
@@ -540,7 +497,7 @@ test "in any window, all that a pipe gets of the ending is in view once" (
 
 test "at 80 by 50, the register and the map are a page each, as a pipe gets them" with scenarios {
   expected = piped_ending(whole_lesson)
-  scenarios.run(main, autostart: false, () => {
+  on_machine(() => {
     lesson = start_lesson(50)
     lesson.type_text(whole_lesson)
     expect turn_pages(lesson, 50) == expected and lesson.stdout().count(page_prompt) == 1
@@ -550,7 +507,7 @@ test "at 80 by 50, the register and the map are a page each, as a pipe gets them
 test "only a line that's typed after a page's prompt turns it" with scenarios {
   set_time_limit(120s)
   mode = each("", "--stills")
-  scenarios.run(main, autostart: false, () => {
+  on_machine(() => {
     lesson = start_lesson(24, mode)
     expect lesson.wait_for_exit(1h) is none
     lesson.type_text("map\n")
@@ -589,7 +546,7 @@ fn all_pages(typed: Str) -> Text {
 
 test "at a page, a word for the map or the end of the input writes all the rest" with scenarios {
   word = each("map", "end", "quit", "q", "exit", "Map, please.", "")
-  scenarios.run(main, autostart: false, () => {
+  on_machine(() => {
     lesson = start_lesson(24)
     lesson.type_text("map\n")
     expect lesson.wait_for_exit(1h) is none
@@ -608,7 +565,7 @@ test "if the input ends before a page's prompt, the pages follow without one" wi
     (three_throws, last_prompt),
     (whole_lesson, "THE REGISTER"),
   )
-  scenarios.run(main, autostart: false, () => {
+  on_machine(() => {
     lesson = start_lesson(24, "--stills --pauses 20")
     lesson.type_text(typed)
     while not lesson.stdout().contains(moment) { expect lesson.wait_for_exit(300ms) is none }
@@ -621,7 +578,7 @@ test "if the input ends before a page's prompt, the pages follow without one" wi
 
 test "any other line turns one page and throws nothing" with scenarios {
   line = each("doily 20", "help", "map doily", "xyzzy", ",", "visit morag")
-  scenarios.run(main, autostart: false, () => {
+  on_machine(() => {
     lesson = start_lesson(24)
     lesson.type_text("map\n")
     expect lesson.wait_for_exit(1h) is none
@@ -638,7 +595,7 @@ test "the ending is whole if the input or the output is piped, or the window has
   expected = piped_ending("map\n").join("\n") + "\n"
   (piped_input, has_piped_output, columns) =
     each<([u8]?, Bool, Int)>(("map\n", false, 80), (none, true, 80), (none, false, 79))
-  scenarios.run(main, autostart: false, () => {
+  on_machine(() => {
     lesson = start_command(
       "NO_COLOR=1 --seed=7 --stills",
       piped_input: piped_input,
@@ -655,7 +612,7 @@ test "the ending is whole if the input or the output is piped, or the window has
 test "each page fits the window as it is by then" with scenarios {
   expected = facts_on(piped_ending(whole_lesson))
   (before, after) = each((50, 24), (24, 50))
-  scenarios.run(main, autostart: false, () => {
+  on_machine(() => {
     lesson = start_lesson(before)
     lesson.type_text(whole_lesson)
     expect lesson.wait_for_exit(1h) is none
@@ -665,24 +622,6 @@ test "each page fits the window as it is by then" with scenarios {
     lesson.type_text("\n")
     expect facts_on([first] + turn_pages(lesson, after)) == expected
   })
-}
-
-// Each board of each trip that was printed, from its top rail to its bottom one.
-fn trip_boards(printed: Str) -> List<Text> {
-  printed.split_text("╔═ ")
-    .filter(part => part.starts_with("FIELD TRIP"))
-    .map(part => "{part.cut_text("╝").0}")
-}
-
-fn caption_of(frame: Str) -> Text { last_caption(frame).trim() }
-
-fn rail_of(frame: Str) -> Text {
-  (_, some(rail)) = frame.cut_text("╚═ ") else panic("no bottom rail")
-  rail.cut_text(" ═").0
-}
-
-fn residents_on(frame: Str) -> List<Text> {
-  Resident.all.map(who => "{who.title}").filter(name => picture_of(frame).join("").contains(name))
 }
 
 test "\"visit morag\" crosses to Left Pub, and shows just her row" with scenarios {
@@ -716,16 +655,11 @@ test "Mother is found before Doily is thrown, and again afterward" with scenario
   }
 }
 
-const not_registered = "That isn't in the register. A place, a building or a resident, please."
-
 test "a name that isn't at one place gets a remark, and then the prompt" with scenarios {
   (line, remark) = each(
     ("visit the pub", "Which one: Left Pub, Right Pub?"),
     ("visit flatsay", "Which one: Lamp Rock, The Eleven, Left Pub, Right Pub, Second Post?"),
-    (
-      "where are the sheep",
-      "Which one: The Eleven, Second Post, Bannock, Skillet, Doily, Knobble?",
-    ),
+    ("where are the sheep", sheep_question),
     ("visit", not_registered),
     ("visit atlantis", not_registered),
     ("visit doily 20", not_registered),
@@ -736,12 +670,6 @@ test "a name that isn't at one place gets a remark, and then the prompt" with sc
   expect transcript("{line}\nmap\n", seed: 7)
     == transcript("map\n", seed: 7).replace(first_prompt, "{first_prompt}{remark}\n{first_prompt}")
 }
-
-const first_prompt = """
-  Still to erode: Bannock, Skillet, Doily. Any suggestions?
-  Type "Bannock 30", "visit NAME" for a trip, Enter to go on, or "map" to end.
-
-  """
 
 test "help tells of trips" with scenarios {
   expect transcript("help\nmap\n").replace("\n", " ").contains("For a field trip, type \"visit\"")
@@ -774,13 +702,6 @@ test "Knobble needs no crossing, and The Eleven has nobody but sheep" with scena
   expect throws(printed) == ["Flatsay 23", "Bannock 31"]
 }
 
-// The boards that aren't a trip's, with their smears.
-fn lesson_boards(printed: Str) -> List<Text> {
-  printed.split_text("╔═ ")
-    .filter(part => not part.starts_with("FIELD TRIP"))
-    .map(part => "{part.cut_text("╝").0}")
-}
-
 test "trips change nothing, not even a smear" (visits: [Lot; 3], angle: Angle, seed: Int)
     with scenarios {
   set_time_limit(120s)
@@ -795,7 +716,7 @@ test "on a terminal, the prompt is back within 30 seconds, and Enter during the 
     with scenarios {
   set_time_limit(120s)
   mode = each("", "--stills")
-  scenarios.run(main, autostart: false, () => {
+  on_machine(() => {
     lesson = start_lesson(24, mode)
     expect lesson.wait_for_exit(1h) is none
     before = lesson.stdout().size
@@ -813,7 +734,7 @@ test "on a terminal, the prompt is back within 30 seconds, and Enter during the 
 }
 
 test "a line that's typed during a trip answers the next prompt" with scenarios {
-  scenarios.run(main, autostart: false, () => {
+  on_machine(() => {
     lesson = start_lesson(24, "--stills")
     expect lesson.wait_for_exit(1h) is none
     lesson.type_text("visit light\n")
@@ -876,7 +797,7 @@ test "--flatsay is thrown as it's given, and the giants' later choices are the s
 
 test "a --flatsay that can't be used says what's wanted, and starts no lesson" with scenarios {
   value = each(" 0", " 90", " 20.5", " steep", "", " 14", " 33", " -20", " 20deg", "=", " --stills")
-  scenarios.run(main, autostart: false, () => {
+  on_machine(() => {
     run = run_command("--seed 7 --flatsay{value}")
     expect run.exit_code == 2 and run.stdout == ""
     expect run.stderr.starts_with(
@@ -886,7 +807,7 @@ test "a --flatsay that can't be used says what's wanted, and starts no lesson" w
 }
 
 test "--help tells of --flatsay and its angles" with scenarios {
-  scenarios.run(main, autostart: false, () => {
+  on_machine(() => {
     line =
       run_command("--help").stdout.lines().first_where(line => line.contains("--flatsay ANGLE"))
     expect line is some(help) and help.contains("15 to 32")
@@ -917,7 +838,7 @@ test "after \"Which one\", a line that isn't an answer is read as usual" with sc
 
   line = each("", "s 30", "throw bannock", "doily 90", "giants", "?", "map")
   expect transcript("where are the sheep\n{line}\nmap\n", seed: 7)
-      .replace("{sheep_question}{first_prompt}", "")
+      .replace("{sheep_question}\n{first_prompt}", "")
     == transcript("{line}\nmap\n", seed: 7)
 }
 
@@ -925,7 +846,7 @@ test "a line that's read as usual closes \"Which one\"" with scenarios {
   between = each("help", "90", "knobble", "giants", "flatsay", "", "visit atlantis", "visit sheep")
   printed = transcript("visit the pub\n{between}\nleft pub\nmap\n", seed: 7)
   expect trip_boards(printed).is_empty()
-  expect printed.count("That isn't on the syllabus. One island, one angle, or both, please.") == 1
+  expect printed.count(refusal) == 1
 }
 
 test "\"Which one\" can be answered at the last prompt" with scenarios {
@@ -1027,7 +948,7 @@ test "a line that's half typed during a throw is dropped" with scenarios {
     ("doily 45\n2", "", "Doily 45"),
     ("doily 45\n2", "5 skillet\n", "Doily 45, Skillet 5"),
   )
-  scenarios.run(main, autostart: false, () => {
+  on_machine(() => {
     lesson = start_lesson(24, mode)
     type_during(lesson, "Good morning.", early)
     answer_prompt(lesson, answer)
@@ -1038,7 +959,7 @@ test "a line that's half typed during a throw is dropped" with scenarios {
 test "a line that's half typed during a trip is dropped" with scenarios {
   set_time_limit(120s)
   mode = each("", "--stills")
-  scenarios.run(main, autostart: false, () => {
+  on_machine(() => {
     lesson = start_lesson(24, mode)
     lesson.type_text("visit gunn\n")
     type_during(lesson, "FIELD TRIP", "2")
@@ -1050,7 +971,7 @@ test "a line that's half typed during a trip is dropped" with scenarios {
 test "a line that's half typed during a page is dropped" with scenarios {
   set_time_limit(120s)
   mode = each("", "--stills")
-  scenarios.run(main, autostart: false, () => {
+  on_machine(() => {
     lesson = start_lesson(24, mode)
     lesson.type_text("map\n")
     type_during(lesson, "THE REGISTER", "q")
@@ -1112,12 +1033,10 @@ test "Ctrl-C interrupts the lesson even while an unfinished line is being droppe
   expect in_class(preferences, [], raw_keys: "doi\u{3}") fails Interrupted {}
 }
 
-const sheep_question = "Which one: The Eleven, Second Post, Bannock, Skillet, Doily, Knobble?\n"
-
 test "first letters that fit several listed names get the question again" with scenarios {
   printed = transcript("where are the sheep\ns\nS, please\nse\nmap\n", seed: 7)
   expect throws(printed) == ["Flatsay 23"] and printed.count(" CHAIN, ") == 1
-  expect printed.contains("{sheep_question}{first_prompt}".repeat(3))
+  expect printed.contains("{sheep_question}\n{first_prompt}".repeat(3))
     and printed.count("Which one") == 3
   expect caption_of(trip_boards(printed)[0]).starts_with("To Second Post: 47 miles, 282 minutes.")
   expect throws(transcript("where are the sheep\ns\ns 30\nmap\n", seed: 7))[1..] == ["Skillet 30"]
@@ -1128,8 +1047,7 @@ test "a slip in answering \"Which one\" can be put right" with scenarios {
   printed = transcript("where are the sheep\n{slip.repeat(slips)}bannock\nmap\n", seed: 7)
   expect throws(printed) == ["Flatsay 23"] and printed.count(" CHAIN, ") == 1
 
-  refusal = "That isn't on the syllabus. One island, one angle, or both, please.\n"
-  expect printed.count("{refusal}{sheep_question}{first_prompt}") == slips
+  expect printed.count("{refusal}\n{sheep_question}\n{first_prompt}") == slips
   expect trip_boards(printed).size == 6
   expect trip_boards(printed) == trip_boards(transcript("visit bannock\nmap\n", seed: 7))
 }
