@@ -69,7 +69,8 @@ fn close_in_pages(sea: Archipelago, first_window: Window, edit keyboard: Keyboar
   }
 }
 
-fn teach(seed: Int, flatsay: OpeningAngle?, preferences: Preferences) {
+// Gives the whole lesson, from the first throw to the map.
+pub fn teach(seed: Int, flatsay: OpeningAngle?, preferences: Preferences) {
   // The closing pages don't come while the class still has a turn.
   claim before Screen.write_up(_, _) { last ask returned false }
   claim before close_in_pages(_, _, _, _) { last ask returned false }

@@ -1,19 +1,15 @@
 // These tests run the whole program, and look only at what it prints.
-import sim
-import system { FakeEnv }
-import tasks
 import server/scenarios { HostProcess, run_command, start_command }
 import ./archipelago { OpeningAngle }
-import ./classroom { Classroom, is_board, is_prompt }
+import ./helpers
+import ./islands { Island, Lot, Resident }
+import ./map_reader
+import ./skipping { Angle }
 import ./end_to_end/reading {
   boards, caption_of, escape, first_prompt, has_smears, last_prompt, lesson_boards, mapped,
   not_registered, page_prompt, picture_of, rail_of, refusal, residents_on, sheep_question, throws,
   trip_boards, watched,
 }
-import ./helpers
-import ./islands { Island, Lot, Resident }
-import ./map_reader
-import ./skipping { Angle }
 
 pub const three_throws = "skillet 80\ndoily 20\nbannock 20\n"
 
@@ -204,21 +200,6 @@ test "the last chain can be visited, and the ending is the same" with scenarios 
   expect lesson_boards(printed) == lesson_boards(transcript(three_throws, seed: 7))
 }
 
-test "on a terminal, the last prompt waits, even if Enter was pressed during the throw"
-    with scenarios {
-  on_machine(() => {
-    lesson = start_lesson(24, "--stills")
-    lesson.type_text(three_throws)
-    while not lesson.stdout().contains("Fig. 4") { expect lesson.wait_for_exit(5s) is none }
-    expect lesson.wait_for_exit(1s) is none
-    lesson.type_text("\n")
-    expect lesson.wait_for_exit(1h) is none and lesson.stdout().ends_with(last_prompt)
-
-    lesson.type_text("\n")
-    expect turn_pages(lesson, 24)[0].contains("THE REGISTER")
-  })
-}
-
 test "what was typed is never printed back" with scenarios {
   printed =
     transcript("xyzzy\ndoily xyzzy\n9xyzzy\nknobble xyzzy\ngiants xyzzy\n{escape}[2J\nmap\n")
@@ -314,60 +295,6 @@ test "without animation, every caption gets 45 ms a character" with scenarios {
 
     expect shown_for.size > 40
     for caption, time in shown_for { expect time >= 45ms * caption.char_count() }
-  })
-}
-
-test "Enter that's pressed during a throw doesn't answer the next prompt" with scenarios {
-  on_machine(() => {
-    lesson = start_command("--stills", has_terminal: true)
-    expect lesson.wait_for_exit(2s) is none
-    lesson.type_text("\n\n\n")
-    expect lesson.wait_for_exit(1h) is none
-    expect throws(lesson.terminal_output()).size == 1
-  })
-}
-
-test "whenever it's typed during a throw, only a line with something on it is an answer"
-    with scenarios {
-  set_time_limit(120s)
-  mode = each("", "--stills")
-  (typed, thrown) = each(
-    ("\n", ""),
-    (" \n\n\n\n", ""),
-    ("\ndoily 33\n\n", "Doily 33"),
-    ("bannock 70\n\nskillet 5\n", "Bannock 70, Skillet 5"),
-  )
-
-  // The lines are spread over the first throw, or all come during its last picture.
-  is_late = each(false, true)
-  on_machine(() => {
-    lesson = start_command("NO_COLOR=1 {mode} --pauses 10", has_terminal: true)
-    while is_late and lesson.stdout().count("“") < (if mode == "" { 2 } else { 1 }) {
-      expect lesson.wait_for_exit(100ms) is none
-    }
-
-    for line in typed.lines() {
-      if not is_late { expect lesson.wait_for_exit(1s) is none }
-      expect not lesson.stdout().contains("Any suggestions?")
-      lesson.type_text("{line}\n")
-    }
-
-    expect lesson.wait_for_exit(1h) is none
-    expect throws(lesson.stdout())[1..].join(", ") == thrown
-  })
-}
-
-test "on a terminal, each Enter that's typed at a prompt lets the lesson continue" with scenarios {
-  set_time_limit(120s)
-  on_machine(() => {
-    lesson = start_command("--stills", has_terminal: true)
-    expect lesson.wait_for_exit(1h) is none
-    lesson.type_text("\n\n")
-    expect lesson.wait_for_exit(1h) is none
-    expect throws(lesson.stdout()).size == 3
-
-    lesson.close_input()
-    expect lesson.wait_for_exit(1h) == 0
   })
 }
 
@@ -501,32 +428,6 @@ test "at 80 by 50, the register and the map are a page each, as a pipe gets them
     lesson = start_lesson(50)
     lesson.type_text(whole_lesson)
     expect turn_pages(lesson, 50) == expected and lesson.stdout().count(page_prompt) == 1
-  })
-}
-
-test "only a line that's typed after a page's prompt turns it" with scenarios {
-  set_time_limit(120s)
-  mode = each("", "--stills")
-  on_machine(() => {
-    lesson = start_lesson(24, mode)
-    expect lesson.wait_for_exit(1h) is none
-    lesson.type_text("map\n")
-    expect lesson.wait_for_exit(1s) is none
-    expect lesson.stdout().contains("THE REGISTER") and not lesson.stdout().contains(page_prompt)
-
-    lesson.type_text("\n\n")
-    expect lesson.wait_for_exit(1h) is none and lesson.stdout().count(page_prompt) == 1
-
-    // The second line comes before the second page's prompt.
-    lesson.type_text("doily 20\nq\n")
-    expect lesson.wait_for_exit(1h) is none and lesson.stdout().count(page_prompt) == 2
-
-    rest = turn_pages(lesson, 24).join("\n")
-    for name in ["Bannock", "Skillet", "Doily"] {
-      expect rest.count("{name} (not yet eroded)") == 1
-    }
-
-    expect throws(lesson.stdout()).size == 1
   })
 }
 
@@ -733,18 +634,6 @@ test "on a terminal, the prompt is back within 30 seconds, and Enter during the 
   })
 }
 
-test "a line that's typed during a trip answers the next prompt" with scenarios {
-  on_machine(() => {
-    lesson = start_lesson(24, "--stills")
-    expect lesson.wait_for_exit(1h) is none
-    lesson.type_text("visit light\n")
-    expect lesson.wait_for_exit(2s) is none
-    lesson.type_text("\nvisit knobble\ndoily 33\n")
-    expect lesson.wait_for_exit(1h) is none
-    expect trip_boards(lesson.stdout()).size == 3 and throws(lesson.stdout())[1..] == ["Doily 33"]
-  })
-}
-
 test "at --flatsay 20, the captions, the map and the timetable follow that throw" with scenarios {
   printed = transcript("map\n", seed: 7, options: "--flatsay 20")
   (opening, some(_)) = printed.cut_text(first_prompt) else panic("no prompt")
@@ -852,185 +741,6 @@ test "a line that's read as usual closes \"Which one\"" with scenarios {
 test "\"Which one\" can be answered at the last prompt" with scenarios {
   printed = transcript("{three_throws}where are the sheep\nskillet\n", seed: 7)
   expect trip_boards(printed).size == 7 and not printed.contains("There is nothing left to erode.")
-}
-
-// Gives a lesson until it ends or is left waiting, and returns each thing that it printed.
-fn in_class(
-  preferences: Preferences,
-  answers: [Text],
-  cues: Map<Int, Text> = Map(),
-  raw_keys: Str = "",
-) -> List<Text> {
-  var room = Classroom.new(answers, cues)
-  room.raw_keys = raw_keys
-  with Console, Stdin, Terminal = edit room,
-      Env = FakeEnv { vars: Map.of_pairs([("TERM", "xterm"), ("NO_COLOR", "1")]) } {
-    tasks.limit_waits(1h, () => teach(7, none, preferences)) catch io.Error { reason: :busy, .. } {}
-  }
-
-  expect room.mode == :normal
-  room.printed
-}
-
-// What was thrown, and all that was said below the board.
-fn course_of(printed: [Text]) -> List<Text> {
-  throws(printed.join("\n")) + printed.filter(text => not is_board(text))
-}
-
-type Timing = at_first | midway | at_last
-
-// Cues to type these keys once during each throw, trip and page of a lesson.
-fn during_each_board(printed: [Text], timing: Timing, keys: Str) -> Map<Int, Text> {
-  var cues = Map<Int, Text>(), first = 0
-  for run in printed.chunks_by(text => is_board(text)) {
-    offset = match timing {
-      :at_first => 0
-      :midway => run.size / 2
-      :at_last => run.size - 1
-    }
-
-    if is_board(run[0]) { cues[first + offset] = keys }
-    first += run.size
-  }
-
-  cues
-}
-
-// A trip, a throw and two pages, after which the lesson is left waiting.
-const class_answers: List<Text> = ["visit gunn\n", "80\n", "map\n", "\n"]
-
-test "Enter changes nothing during any throw, trip or page, whatever the pauses" {
-  set_time_limit(120s)
-  preferences = Preferences {
-    stills: each(false, true),
-    color: false,
-    pause_percent: each(0, 1, 100),
-  }
-
-  quiet = in_class(preferences, class_answers)
-  expect throws(quiet.join("\n")) == ["Flatsay 23", "Bannock 80"]
-    and quiet.count(text => is_prompt(text)) == 5
-  expect quiet.any(text => text.contains("{escape}[22F")) == not preferences.stills
-
-  for timing in Timing.all {
-    cues = during_each_board(quiet, timing, "\n \n")
-    expect course_of(in_class(preferences, class_answers, cues)) == course_of(quiet)
-  }
-}
-
-test "Enter changes nothing as a prompt goes by that was answered ahead" {
-  set_time_limit(120s)
-  preferences = Preferences { stills: true, color: false, pause_percent: each(0, 100) }
-  ahead = Map.of_pairs<Int, Text>([(0, each("visit gunn\n", "80\n"))])
-  expect course_of(in_class(preferences, ["\n"], ahead))
-    == course_of(in_class(preferences, [], ahead))
-}
-
-// Types at a prompt, and lets the lesson run until it waits again.
-fn answer_prompt(lesson: HostProcess, keys: Str) {
-  lesson.type_text(keys)
-  expect lesson.wait_for_exit(1h) is none
-}
-
-// The same, but types as soon as these words have been shown, which has to be before a prompt.
-fn type_during(lesson: HostProcess, words: Str, keys: Str) {
-  while not lesson.stdout().contains(words) { expect lesson.wait_for_exit(500ms) is none }
-  expect not lesson.stdout().ends_with(".\n")
-  answer_prompt(lesson, keys)
-}
-
-test "a line that's half typed during a throw is dropped" with scenarios {
-  set_time_limit(120s)
-  mode = each("", "--stills")
-  (early, answer, thrown) = each(
-    ("doily 4", "\n", "Bannock 31"),
-    ("doily 4", "doily 45\n", "Doily 45"),
-    ("doily 45\n2", "", "Doily 45"),
-    ("doily 45\n2", "5 skillet\n", "Doily 45, Skillet 5"),
-  )
-  on_machine(() => {
-    lesson = start_lesson(24, mode)
-    type_during(lesson, "Good morning.", early)
-    answer_prompt(lesson, answer)
-    expect throws(lesson.stdout())[1..].join(", ") == thrown
-  })
-}
-
-test "a line that's half typed during a trip is dropped" with scenarios {
-  set_time_limit(120s)
-  mode = each("", "--stills")
-  on_machine(() => {
-    lesson = start_lesson(24, mode)
-    lesson.type_text("visit gunn\n")
-    type_during(lesson, "FIELD TRIP", "2")
-    answer_prompt(lesson, "5\n")
-    expect throws(lesson.stdout())[1..] == ["Bannock 5"]
-  })
-}
-
-test "a line that's half typed during a page is dropped" with scenarios {
-  set_time_limit(120s)
-  mode = each("", "--stills")
-  on_machine(() => {
-    lesson = start_lesson(24, mode)
-    lesson.type_text("map\n")
-    type_during(lesson, "THE REGISTER", "q")
-    answer_prompt(lesson, "\n")
-    expect lesson.stdout().count(page_prompt) == 2
-  })
-}
-
-// A terminal hands over what it has at once, but the simulator would delay each read of a fake.
-fn read_without_delay() { sim.set_max_delay(0ms) }
-
-type EnterCount = Int where 0 <= it <= 3
-
-test "no unfinished line changes anything, during any throw, trip or page" (
-  text: Text,
-  enters: EnterCount,
-  timing: Timing,
-  has_pauses: Bool,
-) {
-  set_time_limit(120s)
-  read_without_delay()
-  preferences = Preferences {
-    stills: true,
-    color: false,
-    pause_percent: if has_pauses { 100 } else { 0 },
-  }
-
-  quiet = in_class(preferences, class_answers)
-
-  // Enter, Ctrl-C and Ctrl-D are never part of a line.
-  unfinished = text.replace("\n", "").replace("\u{3}", "").replace("\u{4}", "")
-  cues = during_each_board(quiet, timing, "\n".repeat(enters) + unfinished)
-  expect course_of(in_class(preferences, class_answers, cues)) == course_of(quiet)
-}
-
-test "a whole line that's typed ahead counts, whatever unfinished line follows it" {
-  set_time_limit(120s)
-  read_without_delay()
-  preferences = Preferences { stills: each(false, true), color: false, pause_percent: each(0, 100) }
-  quiet = in_class(preferences, ["80\n"])
-  first_prompt_at = quiet.find_where(text => not is_board(text)) else panic("no prompt")
-  for at in [0, first_prompt_at - 1] {
-    cues = Map.of_pairs<Int, Text>([(at, "\n80\n\ndoily")])
-    expect throws(in_class(preferences, ["", "skillet 70\n"], cues).join("\n"))
-      == throws(quiet.join("\n")) + ["Skillet 70"]
-  }
-}
-
-test "Ctrl-D ends the input even while an unfinished line is being dropped" {
-  read_without_delay()
-  preferences = Preferences { stills: true, color: false, pause_percent: 0 }
-  printed = in_class(preferences, [], raw_keys: "\u{4}").join("\n")
-  expect throws(printed).size == 4 and printed.contains("Class dismissed")
-}
-
-test "Ctrl-C interrupts the lesson even while an unfinished line is being dropped" {
-  read_without_delay()
-  preferences = Preferences { stills: true, color: false, pause_percent: 0 }
-  expect in_class(preferences, [], raw_keys: "doi\u{3}") fails Interrupted {}
 }
 
 test "first letters that fit several listed names get the question again" with scenarios {
