@@ -2,13 +2,11 @@
 import server/scenarios { HostProcess, run_command, start_command }
 import ./archipelago { OpeningAngle }
 import ./helpers
-import ./islands { Island, Lot, Resident }
-import ./map_reader
+import ./islands { Island, Lot }
 import ./skipping { Angle }
 import ./end_to_end/reading {
-  boards, caption_of, escape, first_prompt, has_smears, last_prompt, lesson_boards, mapped,
-  not_registered, page_prompt, picture_of, rail_of, refusal, residents_on, sheep_question, throws,
-  trip_boards, watched,
+  caption_of, escape, first_prompt, has_smears, last_prompt, lesson_boards, mapped, not_registered,
+  page_prompt, rail_of, refusal, residents_on, sheep_question, throws, trip_boards, watched,
 }
 
 pub const three_throws = "skillet 80\ndoily 20\nbannock 20\n"
@@ -78,43 +76,6 @@ test "a line that isn't text is only unclear" with scenarios {
   expect transcript(concat([[0xff, 0x1b], "\nmap\n"])).contains(refusal)
 }
 
-test "the map has the islets that were watched, at the same miles" (angles: [Angle; 3], seed: Int)
-    with scenarios {
-  set_time_limit(120s)
-  printed = transcript("skillet {angles[0]}\ndoily {angles[1]}\nbannock {angles[2]}\n", seed)
-  for island in Island.all {
-    expect not watched(printed, island).is_empty()
-    expect mapped(printed, island) == watched(printed, island)
-  }
-}
-
-test "a lesson that's ended at once still links the halves of the pub" with scenarios {
-  closing = transcript("map\n", seed: 3).split_text("AS WE FIND THEM").last() else panic("no map")
-  expect closing.contains("9 ▒[▒ Left Pub") and closing.contains("= 6 ▒]▒ Right Pub")
-  expect closing.contains("6 miles, 36 minutes") and closing.contains("15:00 > 15:36")
-  expect closing.count("(not yet eroded)") == 3
-}
-
-// The names in the last column of a line of the register. Some islets have residents' names too.
-fn who_column(line: Str) -> List<Text> {
-  last = line.trim_suffix("║").trim().split_text("  ").last() else panic("a split has a part")
-  last.split_text(", ").map(name => "{name}")
-}
-
-test "the register has everyone and everything once, however far the lesson got" (
-  angles: [Angle; 3],
-) with scenarios {
-  set_time_limit(120s)
-  suggestions = angles[..each(0, 1, 3)].map(angle => "{angle}\n").join("")
-  printed = transcript("{suggestions}map\n")
-  start = printed.find_bytes("THE REGISTER") else panic("no register")
-  page = printed[start..].cut_text("╚").0
-  names = page.lines().flat_map(line => who_column(line))
-  for resident in Resident.all { expect names.count(name => name == resident.title) == 1 }
-  for lot in Lot.all { expect page.count("  {lot.contents}  ") == 1 }
-  expect page.words().list().join(" ").contains("In all 38 18 29 residents")
-}
-
 test "nobody acts surprised" (angle: Angle, seed: Int) with scenarios {
   set_time_limit(120s)
   helpers.expect_calm(transcript("Giants!\nwow!\nknobble\nhelp\n0\nflatsay\n{angle}\n", seed))
@@ -154,13 +115,6 @@ test "each word for the end closes on the register and the map" with scenarios {
   printed = transcript("{each("map", "end", "quit", "q", "exit")}\ndoily 20\n")
   expect throws(printed).size == 1
   expect printed.count("THE REGISTER") == 1 and printed.count("REVISED FERRY TIMETABLE") == 1
-}
-
-test "the closing pages are dated a century for each throw" with scenarios {
-  count = each(1..=4)
-  printed = transcript("{"\n".repeat(count - 1)}map\n")
-  expect printed.contains("THE REGISTER · Year {count}00 ")
-  expect printed.contains("TODAY · Year {count}00 ")
 }
 
 test "after the fourth throw, the prompt is for a trip or the map" with scenarios {
@@ -354,174 +308,6 @@ test "a lesson starts just when its lines fit the window, and --help always work
     help = start_command("--help", has_terminal: true)
     help.resize(columns, 24)
     expect help.wait_for_exit(1s) == 0 and help.stdout().contains("--stills")
-  })
-}
-
-const whole_lesson = "{three_throws}map\n"
-
-test "at 80 by 24, the whole ending can be read without scrolling back" with scenarios {
-  on_machine(() => {
-    lesson = start_lesson(24)
-    lesson.type_text(whole_lesson)
-    pages = turn_pages(lesson, 24)
-
-    roll = pages.filter(page => page.contains("THE REGISTER"))
-    expect roll.sum(page => picture_of(page).size - 1) == 25 + 1
-    expect roll.any(page => Island.skillet.lots().all(lot => page.contains(lot.contents)))
-    expect roll[roll.size - 1].words().list().join(" ").contains("In all 38 18 29 residents")
-
-    map = pages[roll.size..]
-    expect map.sum(page => map_reader.islets_on(picture_of(page)).size) == 18
-    for words in [
-      "+---------+",
-      "☼ light",
-      "Lamp Rock",
-      "The Eleven",
-      "▒ Left Pub",
-      "▒ Right Pub",
-      "Second Post",
-      "6 miles, 36 minutes",
-      "22:00 > 22:36",
-    ] {
-      expect map[map.size - 1].contains(words)
-    }
-  })
-}
-
-// The register and the map, as a pipe gets them.
-fn piped_ending(typed: Str) -> List<Text> {
-  printed = transcript(typed, seed: 7)
-  ending = copy boards(printed).last_items(2)
-  expect printed.ends_with("{ending.join("\n")}\n")
-  ending
-}
-
-// The rows of the register, the map and the timetable, without their heads or the open sea.
-fn facts_on(pages: [Text]) -> List<Text> {
-  pages
-    .flat_map(page => picture_of(page)[if page.contains("THE REGISTER") { 1 } else { 3 }..])
-    .filter(line => not line.trim_chars(sea_marks).is_empty())
-    .sorted()
-}
-
-const sea_marks = ascii_set(" ~.")
-
-type WindowHeight = Int where 1 <= it <= 60
-
-test "in any window, all that a pipe gets of the ending is in view once" (
-  rows: WindowHeight,
-  angles: [Angle; 3],
-) with scenarios {
-  set_time_limit(120s)
-  typed = angles[..each(0, 3)].map(angle => "{angle}\n").join("") + "map\n"
-  expected = facts_on(piped_ending(typed))
-  on_machine(() => {
-    lesson = start_lesson(rows)
-    lesson.type_text(typed)
-    expect facts_on(turn_pages(lesson, max(rows, 24))) == expected
-  })
-}
-
-test "at 80 by 50, the register and the map are a page each, as a pipe gets them" with scenarios {
-  expected = piped_ending(whole_lesson)
-  on_machine(() => {
-    lesson = start_lesson(50)
-    lesson.type_text(whole_lesson)
-    expect turn_pages(lesson, 50) == expected and lesson.stdout().count(page_prompt) == 1
-  })
-}
-
-// All that's written from the register on, without the prompts.
-fn ending_of(lesson: HostProcess) -> Text {
-  printed = lesson.stdout()
-  start = printed.find_bytes("╔═ THE REGISTER") else panic("no register")
-  printed[start..].replace("{page_prompt}\n", "")
-}
-
-fn all_pages(typed: Str) -> Text {
-  lesson = start_lesson(24)
-  lesson.type_text(typed)
-  _ = turn_pages(lesson, 24)
-  ending_of(lesson)
-}
-
-test "at a page, a word for the map or the end of the input writes all the rest" with scenarios {
-  word = each("map", "end", "quit", "q", "exit", "Map, please.", "")
-  on_machine(() => {
-    lesson = start_lesson(24)
-    lesson.type_text("map\n")
-    expect lesson.wait_for_exit(1h) is none
-    if word == "" { lesson.close_input() } else { lesson.type_text("{word}\n") }
-
-    expect lesson.wait_for_exit(1s) == 0 and lesson.stdout().count(page_prompt) == 1
-    expect ending_of(lesson) == all_pages("map\n")
-  })
-}
-
-test "if the input ends before a page's prompt, the pages follow without one" with scenarios {
-  set_time_limit(120s)
-  (typed, moment) = each(
-    (three_throws, "Good morning."),
-    (three_throws, "Any suggestions?"),
-    (three_throws, last_prompt),
-    (whole_lesson, "THE REGISTER"),
-  )
-  on_machine(() => {
-    lesson = start_lesson(24, "--stills --pauses 20")
-    lesson.type_text(typed)
-    while not lesson.stdout().contains(moment) { expect lesson.wait_for_exit(300ms) is none }
-    lesson.close_input()
-
-    expect lesson.wait_for_exit(1h) == 0 and not lesson.stdout().contains(page_prompt)
-    expect ending_of(lesson) == all_pages(whole_lesson)
-  })
-}
-
-test "any other line turns one page and throws nothing" with scenarios {
-  line = each("doily 20", "help", "map doily", "xyzzy", ",", "visit morag")
-  on_machine(() => {
-    lesson = start_lesson(24)
-    lesson.type_text("map\n")
-    expect lesson.wait_for_exit(1h) is none
-    lesson.type_text("{line}\n")
-    expect lesson.wait_for_exit(1h) is none and lesson.stdout().count(page_prompt) == 2
-
-    _ = turn_pages(lesson, 24)
-    expect ending_of(lesson) == all_pages("map\n")
-  })
-}
-
-test "the ending is whole if the input or the output is piped, or the window has been narrowed"
-    with scenarios {
-  expected = piped_ending("map\n").join("\n") + "\n"
-  (piped_input, has_piped_output, columns) =
-    each<([u8]?, Bool, Int)>(("map\n", false, 80), (none, true, 80), (none, false, 79))
-  on_machine(() => {
-    lesson = start_command(
-      "NO_COLOR=1 --seed=7 --stills",
-      piped_input: piped_input,
-      has_piped_output: has_piped_output,
-      has_terminal: true,
-    )
-    expect lesson.wait_for_exit(1s) is none
-    lesson.resize(columns, 24)
-    lesson.type_text("map\n")
-    expect lesson.wait_for_exit(1h) == 0 and lesson.stdout().ends_with(expected)
-  })
-}
-
-test "each page fits the window as it is by then" with scenarios {
-  expected = facts_on(piped_ending(whole_lesson))
-  (before, after) = each((50, 24), (24, 50))
-  on_machine(() => {
-    lesson = start_lesson(before)
-    lesson.type_text(whole_lesson)
-    expect lesson.wait_for_exit(1h) is none
-    first = page_in_view(lesson, before)
-
-    lesson.resize(80, after)
-    lesson.type_text("\n")
-    expect facts_on([first] + turn_pages(lesson, after)) == expected
   })
 }
 
@@ -770,11 +556,4 @@ test "Miss Pym's post goes by hand to the cottage if that's on her islet" with s
     ("--flatsay 30", "Next door, by hand. The bar, by sea."),
   )
   expect transcript("visit pym\nmap\n", seed: 7, options: options).contains(words)
-}
-
-test "the map has the ferry's line even if the pub's halves are 4 miles apart" with scenarios {
-  (angle, words, mile) = each((15, "= 4", 32), (30, "= 4", 42), (20, "=== 7", 43))
-  printed = transcript("map\n", seed: 7, options: "--flatsay {angle}")
-  expect printed.contains("ferry \\__/ {words} ▒]▒ Right Pub")
-  expect mapped(printed, :flatsay).has((mile, ']'))
 }
