@@ -2,11 +2,10 @@
 import server/scenarios { HostProcess, run_command, start_command }
 import ./archipelago { OpeningAngle }
 import ./helpers
-import ./islands { Island, Lot }
 import ./skipping { Angle }
 import ./end_to_end/reading {
-  caption_of, escape, first_prompt, has_smears, last_prompt, lesson_boards, mapped, not_registered,
-  page_prompt, rail_of, refusal, residents_on, sheep_question, throws, trip_boards, watched,
+  caption_of, escape, first_prompt, has_smears, last_prompt, mapped, not_registered, page_prompt,
+  rail_of, refusal, throws, trip_boards, watched,
 }
 
 pub const three_throws = "skillet 80\ndoily 20\nbannock 20\n"
@@ -143,15 +142,6 @@ test "at the last prompt, a suggestion is too late, and other lines get their us
   )
   expect transcript("{three_throws}{line}\n")
     == transcript(three_throws).replace(last_prompt, "{last_prompt}{remark}\n{last_prompt}")
-}
-
-test "the last chain can be visited, and the ending is the same" with scenarios {
-  printed = transcript("{three_throws}30\ndoily\nvisit the bakery\n{each("\n", "")}", seed: 7)
-  expect printed.count("There is nothing left to erode.") == 2 and printed.count(last_prompt) == 4
-  [crossing, scene] = trip_boards(printed) else panic("there should be two boards")
-  expect caption_of(crossing).starts_with("To The Crumb: 25 miles, 150 minutes.")
-  expect scene.starts_with("╔═ FIELD TRIP · Year 400 ") and residents_on(scene) == ["Mrs Bapp"]
-  expect lesson_boards(printed) == lesson_boards(transcript(three_throws, seed: 7))
 }
 
 test "what was typed is never printed back" with scenarios {
@@ -311,115 +301,6 @@ test "a lesson starts just when its lines fit the window, and --help always work
   })
 }
 
-test "\"visit morag\" crosses to Left Pub, and shows just her row" with scenarios {
-  printed = transcript("visit morag\nmap\n", seed: 7)
-  [crossing, scene] = trip_boards(printed) else panic("there should be two boards")
-  expect caption_of(crossing)
-    .starts_with("To Left Pub: 37 miles, 222 minutes. We pass Lamp Rock, then The Eleven.")
-  expect residents_on(scene) == ["Morag", "Dougal"] and not scene.contains("Tam")
-  expect rail_of(scene) == "Left Pub: 0 sheep, ½ building, 2 residents · Elsewhere: 38, 17½, 27"
-  expect printed.count("FIELD TRIP · Year 100 ") == 2 and printed.contains("REGISTER · Year 100 ")
-  expect throws(printed) == ["Flatsay 23"] and printed.count("Any suggestions?") == 2
-  expect has_smears(crossing) and has_smears(scene)
-}
-
-test "Mother is found before Doily is thrown, and again afterward" with scenarios {
-  printed = transcript("Where's Mother?\ndoily 30\nwhere is mother\nvisit overdue\nmap\n", seed: 7)
-  [at_home, crossing, moved, second_crossing, library, institute, bungalow] =
-    trip_boards(printed) else panic("there should be seven boards")
-  expect rail_of(at_home) == "Doily: 4 sheep, 5 buildings, 7 residents · Elsewhere: 34, 13, 22"
-  for scene in [at_home, moved] {
-    expect residents_on(scene) == ["Mother", "Aunt Vi"]
-    expect scene.contains("bungalow") and scene.count("@") == 3
-  }
-
-  expect printed.contains("19, 12, 7, 4 miles") and caption_of(moved) != caption_of(at_home)
-  expect caption_of(crossing).starts_with("To Overdue: 42 miles, 252 minutes.")
-  expect second_crossing == crossing and caption_of(bungalow) == caption_of(moved)
-  expect library.contains("the library") and institute.contains("the Institute of Erosion")
-  for frame in [crossing, moved, library, institute, bungalow] {
-    expect rail_of(frame) == "Overdue: 3 sheep, 3 buildings, 5 residents · Elsewhere: 35, 15, 24"
-  }
-}
-
-test "a name that isn't at one place gets a remark, and then the prompt" with scenarios {
-  (line, remark) = each(
-    ("visit the pub", "Which one: Left Pub, Right Pub?"),
-    ("visit flatsay", "Which one: Lamp Rock, The Eleven, Left Pub, Right Pub, Second Post?"),
-    ("where are the sheep", sheep_question),
-    ("visit", not_registered),
-    ("visit atlantis", not_registered),
-    ("visit doily 20", not_registered),
-    ("visit overdue", not_registered),
-    ("visit gunn's end", not_registered),
-    ("visit the giants", "Sea stacks. We have been over this."),
-  )
-  expect transcript("{line}\nmap\n", seed: 7)
-    == transcript("map\n", seed: 7).replace(first_prompt, "{first_prompt}{remark}\n{first_prompt}")
-}
-
-test "help tells of trips" with scenarios {
-  expect transcript("help\nmap\n").replace("\n", " ").contains("For a field trip, type \"visit\"")
-}
-
-test "Skillet in one piece has six scenes, and its pitch is only parted by a bounce"
-    with scenarios {
-  whole = trip_boards(transcript("skillet 80\nvisit skillet\nmap\n", seed: 7))
-  expect whole.size == 7 and caption_of(whole[0]).starts_with("To Skillet: 10 miles, 60 minutes.")
-  for frame in whole {
-    expect rail_of(frame) == "Skillet: 9 sheep, 3 buildings, 7 residents · Elsewhere: 29, 15, 22"
-    expect not caption_of(frame).contains("part")
-  }
-
-  [crossing, scene] = trip_boards(
-    transcript("skillet 20\nplease visit Dr. Rendall\nmap\n", seed: 7)
-  ) else panic("there should be two boards")
-  expect caption_of(crossing).starts_with("To Not Out: 25 miles, 150 minutes.")
-  expect rail_of(scene) == "Not Out: 0 sheep, 0 buildings, 1 resident · Elsewhere: 38, 18, 28"
-  expect caption_of(scene).contains("parted")
-}
-
-test "Knobble needs no crossing, and The Eleven has nobody but sheep" with scenarios {
-  printed = transcript("visit knobble\nvisit the eleven\n\nmap\n", seed: 7)
-  [knobble, crossing, flock] = trip_boards(printed) else panic("there should be three boards")
-  expect residents_on(knobble) == ["Captain Skea"] and knobble.count("@") == 5
-  expect rail_of(knobble) == "Knobble: 5 sheep, 1 building, 1 resident · Elsewhere: 33, 17, 28"
-  expect caption_of(crossing).starts_with("To The Eleven: 28 miles, 168 minutes.")
-  expect residents_on(flock).is_empty() and flock.count("@") == 11
-  expect throws(printed) == ["Flatsay 23", "Bannock 31"]
-}
-
-test "trips change nothing, not even a smear" (visits: [Lot; 3], angle: Angle, seed: Int)
-    with scenarios {
-  set_time_limit(120s)
-  suggestions: List<Text> = ["\n", "{angle}\n", "map\n"]
-  with_trips = List.filled_by(3, at => "visit {visits[at].contents}\nvisit s\n{suggestions[at]}")
-  printed = transcript(with_trips.join(""), seed)
-  expect trip_boards(printed).size >= 3
-  expect lesson_boards(printed) == lesson_boards(transcript(suggestions.join(""), seed))
-}
-
-test "on a terminal, the prompt is back within 30 seconds, and Enter during the trip is ignored"
-    with scenarios {
-  set_time_limit(120s)
-  mode = each("", "--stills")
-  on_machine(() => {
-    lesson = start_lesson(24, mode)
-    expect lesson.wait_for_exit(1h) is none
-    before = lesson.stdout().size
-    for line in ["visit light\n", "\n", "\n"] {
-      lesson.type_text(line)
-      expect lesson.wait_for_exit(4s) is none and lesson.stdout().count(first_prompt) == 1
-    }
-
-    expect lesson.wait_for_exit(18s) is none and lesson.stdout().count(first_prompt) == 2
-    shown = "{lesson.stdout()[before..]}"
-    expect shown.contains("To Lamp Rock: 16 miles, 96 minutes.") and shown.contains(" Mr Orr ")
-    expect shown.contains("{escape}[22F") == (mode == "") and shown.ends_with(first_prompt)
-    expect lesson.wait_for_exit(1h) is none and lesson.stdout()[before..] == shown
-  })
-}
-
 test "at --flatsay 20, the captions, the map and the timetable follow that throw" with scenarios {
   printed = transcript("map\n", seed: 7, options: "--flatsay 20")
   (opening, some(_)) = printed.cut_text(first_prompt) else panic("no prompt")
@@ -487,73 +368,4 @@ test "--help tells of --flatsay and its angles" with scenarios {
       run_command("--help").stdout.lines().first_where(line => line.contains("--flatsay ANGLE"))
     expect line is some(help) and help.contains("15 to 32")
   })
-}
-
-test "a bare name, or its first letters, answers \"Which one\"" with scenarios {
-  printed = transcript("visit the pub\nLeft Pub\nvisit the pub\nright, please\nmap\n", seed: 7)
-  expect printed.count("Which one: Left Pub, Right Pub?") == 2
-  [left, _, right, _] = trip_boards(printed) else panic("there should be four boards")
-  expect caption_of(left).starts_with("To Left Pub: 37 miles, 222 minutes.")
-  expect caption_of(right).starts_with("To Right Pub: 43 miles, 258 minutes.")
-}
-
-test "an island's name is a trip straight after \"Which one\", and a throw after that"
-    with scenarios {
-  printed = transcript("where are the sheep\nBannock\nmap\n", seed: 7)
-  scenes = trip_boards(printed)
-  expect scenes.size == 6 and throws(printed) == ["Flatsay 23"]
-  for at, lot in Island.bannock.lots() { expect scenes[at].contains(" {lot.contents} ") }
-
-  again = transcript("where are the sheep\nBannock\nBannock\nmap\n", seed: 7)
-  expect trip_boards(again) == scenes and throws(again) == ["Flatsay 23", "Bannock 18"]
-}
-
-test "after \"Which one\", a line that isn't an answer is read as usual" with scenarios {
-  expect throws(transcript("where are the sheep\ndoily 30\nmap\n", seed: 7))[1..] == ["Doily 30"]
-
-  line = each("", "s 30", "throw bannock", "doily 90", "giants", "?", "map")
-  expect transcript("where are the sheep\n{line}\nmap\n", seed: 7)
-      .replace("{sheep_question}\n{first_prompt}", "")
-    == transcript("{line}\nmap\n", seed: 7)
-}
-
-test "a line that's read as usual closes \"Which one\"" with scenarios {
-  between = each("help", "90", "knobble", "giants", "flatsay", "", "visit atlantis", "visit sheep")
-  printed = transcript("visit the pub\n{between}\nleft pub\nmap\n", seed: 7)
-  expect trip_boards(printed).is_empty()
-  expect printed.count(refusal) == 1
-}
-
-test "\"Which one\" can be answered at the last prompt" with scenarios {
-  printed = transcript("{three_throws}where are the sheep\nskillet\n", seed: 7)
-  expect trip_boards(printed).size == 7 and not printed.contains("There is nothing left to erode.")
-}
-
-test "first letters that fit several listed names get the question again" with scenarios {
-  printed = transcript("where are the sheep\ns\nS, please\nse\nmap\n", seed: 7)
-  expect throws(printed) == ["Flatsay 23"] and printed.count(" CHAIN, ") == 1
-  expect printed.contains("{sheep_question}\n{first_prompt}".repeat(3))
-    and printed.count("Which one") == 3
-  expect caption_of(trip_boards(printed)[0]).starts_with("To Second Post: 47 miles, 282 minutes.")
-  expect throws(transcript("where are the sheep\ns\ns 30\nmap\n", seed: 7))[1..] == ["Skillet 30"]
-}
-
-test "a slip in answering \"Which one\" can be put right" with scenarios {
-  (slip, slips) = (each("banock\n", "post\n", "xyzzy\n"), each(1, 3))
-  printed = transcript("where are the sheep\n{slip.repeat(slips)}bannock\nmap\n", seed: 7)
-  expect throws(printed) == ["Flatsay 23"] and printed.count(" CHAIN, ") == 1
-
-  expect printed.count("{refusal}\n{sheep_question}\n{first_prompt}") == slips
-  expect trip_boards(printed).size == 6
-  expect trip_boards(printed) == trip_boards(transcript("visit bannock\nmap\n", seed: 7))
-}
-
-test "Miss Pym's post goes by hand to the cottage if that's on her islet" with scenarios {
-  (options, words) = each(
-    ("", "Next door, by sea. Next door, by hand."),
-    ("--flatsay 18", "Next door, by sea. Next door, by hand."),
-    ("--flatsay 20", "Next door, by sea. Next door, by sea."),
-    ("--flatsay 30", "Next door, by hand. The bar, by sea."),
-  )
-  expect transcript("visit pym\nmap\n", seed: 7, options: options).contains(words)
 }
