@@ -1,5 +1,6 @@
 // What the register and the map say, and that it's what the class has watched.
 import server/scenarios
+import ../helpers
 import ../islands { Island, Lot, Resident }
 import ../main { transcript }
 import ../skipping { Angle }
@@ -55,4 +56,17 @@ test "the map has the ferry's line even if the pub's halves are 4 miles apart" {
   printed = transcript("map\n", seed: 7, options: "--flatsay {angle}")
   expect printed.contains("ferry \\__/ {words} ▒]▒ Right Pub")
   expect mapped(printed, :flatsay).has((mile, ']'))
+}
+
+test "Skillet in one piece is mapped as grass, and each round trip has its cargo" {
+  printed = transcript("skillet 80\nmap\n", seed: 7)
+  expect printed.contains("10 ▒\"▒ Skillet")
+
+  (_, some(timetable)) = printed.cut_text("Carrying") else panic("no timetable")
+  expect timetable.lines()[1..5].map(line => copy helpers.cells(line)[3]) == [
+    "pints out, empties back",
+    "darts out, scores back",
+    "quiz out, answers back",
+    "last orders out, Tam back",
+  ]
 }

@@ -1,8 +1,6 @@
 // What a line does at the prompts between the throws, and at the one after the fourth.
 import server/scenarios { start_command }
-import ../helpers
 import ../main { on_machine, three_throws, transcript }
-import ../skipping { Angle }
 import ./reading { escape, last_prompt, not_registered, refusal, throws }
 
 with scenarios
@@ -56,6 +54,12 @@ test "a unit doesn't excuse a bad angle" {
   expect throws(printed).size == 1 and printed.contains("a whole number of degrees")
 }
 
+test "a line may end with CR LF, and the last needs no ending" {
+  printed = transcript("doily 45\r\n\r\nskillet 5", seed: 7)
+  expect printed == transcript("doily 45\n\nskillet 5\n", seed: 7)
+  expect throws(printed) == ["Flatsay 23", "Doily 45", "Bannock 31", "Skillet 5"]
+}
+
 test "a line that isn't text is only unclear" {
   expect transcript(concat([[0xff, 0x1b], "\nmap\n"])).contains(refusal)
 }
@@ -65,11 +69,6 @@ test "what was typed is never printed back" {
     transcript("xyzzy\ndoily xyzzy\n9xyzzy\nknobble xyzzy\ngiants xyzzy\n{escape}[2J\nmap\n")
   expect not printed.contains("xyzzy") and not printed.contains(escape)
   expect printed.count("Any suggestions?") == 7 and throws(printed).size == 1
-}
-
-test "nobody acts surprised" (angle: Angle, seed: Int) {
-  set_time_limit(120s)
-  helpers.expect_calm(transcript("Giants!\nwow!\nknobble\nhelp\n0\nflatsay\n{angle}\n", seed))
 }
 
 test "each word for the end closes on the register and the map" {

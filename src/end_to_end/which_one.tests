@@ -63,3 +63,18 @@ test "a line that's read as usual closes \"Which one\"" {
   expect trip_boards(printed).is_empty()
   expect printed.count(refusal) == 1
 }
+
+test "Flatsay's angle can decide whether there's a question, and so whether a line throws" {
+  typed = "visit end\nskillet\nmap\n"
+  asked = transcript(typed, seed: 7, options: "--flatsay 20")
+  expect asked.contains("Which one: Gunn's End, Skillet?\n")
+  expect asked.count(" CHAIN, ") == 1 and asked.contains("FLATSAY CHAIN, 20°")
+  scenes = trip_boards(asked)
+  expect scenes.size == 6
+  for at, lot in Island.skillet.lots() { expect scenes[at].contains(" {lot.contents} ") }
+
+  unasked = transcript(typed, seed: 7)
+  expect not unasked.contains("Which one") and throws(unasked) == ["Flatsay 23", "Skillet 18"]
+  [bowler, batsman] = trip_boards(unasked) else panic("there should be two boards")
+  expect bowler.contains("the bowler's end") and batsman.contains("the batsman's end")
+}
