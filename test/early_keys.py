@@ -6,6 +6,17 @@ from real_terminal import Lesson, window
 
 PROMPT = 'or "map" to end.\r\n'
 
+# The echo of lines that are typed during a throw is wiped. That leaves one board, with nothing below
+# it, and with the shell's line still above it.
+with Lesson("--pauses=20", size=(60, 80), seed=None) as lesson:
+    lesson.read_to("╝\r\n")
+    lesson.type("\n\ndoily 30\n")
+    shown = lesson.read_to("╝\r\n", 30)
+    assert "doily 30" in shown
+    lines = window("$ islands\r\n" + shown, rows=60)
+    board = ["╔"] + ["║"] * 20 + ["╚"]
+    assert [line[:1] for line in lines] == ["$"] + board + [""] * 37, "\n".join(lines)
+
 # With no pauses, Enter during a throw or a trip is still ignored.
 for mode in [[], ["--stills"]]:
     with Lesson("--pauses=0", *mode) as lesson:

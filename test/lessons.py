@@ -2,10 +2,8 @@
 # Runs the built program at every angle, and checks its closing map against what it showed.
 import hashlib
 import os
-import pty
 import re
 import subprocess
-import termios
 
 PROGRAM = os.environ["PROGRAM"]
 ISLET = re.compile(r"(\d+) ▒(.)▒ ")
@@ -107,22 +105,3 @@ run = subprocess.run([PROGRAM], stdin=folder, capture_output=True, timeout=60)
 os.close(folder)
 assert run.returncode == 1 and b"standard input" in run.stderr, run.stderr
 assert b"AS WE FIND THEM" not in run.stdout
-
-# On a real terminal, frames are drawn over one another, and the colors are put back at the end.
-ours, theirs = pty.openpty()
-termios.tcsetwinsize(theirs, (24, 80))
-child = subprocess.Popen(
-    [PROGRAM, "--pauses", "0"],
-    stdin=subprocess.DEVNULL,
-    stdout=theirs,
-    env={"TERM": "xterm-256color"},
-)
-os.close(theirs)
-shown = b""
-try:
-    while chunk := os.read(ours, 1 << 16):
-        shown += chunk
-except OSError:  # Linux reports the end of a terminal's output this way.
-    pass
-assert child.wait(timeout=60) == 0
-assert shown.count(b"\x1b[22F") > 400 and shown.endswith(b"\x1b[0m\r\n")

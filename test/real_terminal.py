@@ -9,41 +9,43 @@ import termios
 import time
 
 PROGRAM = os.environ["PROGRAM"]
+NO_COLOR = {"TERM": "xterm", "NO_COLOR": "1"}
 
 
-# The lines that are in an 80 by 24 window once it has been sent this.
-def window(shown):
-    lines, x, y = [""] * 24, 0, 0
+# The lines that are in a window of 80 columns once it has been sent this.
+def window(shown, rows=24):
+    lines, x, y = [""] * rows, 0, 0
     for count, code, char in re.findall(r"\x1b\[(\d*)([FGJ])|(.)", shown, re.S):
         if code == "F":
             x, y = 0, max(y - int(count), 0)
         elif code == "J":
-            lines[y:] = [lines[y][:x]] + [""] * (23 - y)
+            lines[y:] = [lines[y][:x]] + [""] * (rows - 1 - y)
         elif code == "G" or char == "\r":
             x = 0
         else:
             if char == "\n" or x == 80:
                 x, y = 0, y + 1
-                if y == 24:
-                    lines, y = lines[1:] + [""], 23
+                if y == rows:
+                    lines, y = lines[1:] + [""], rows - 1
             if char != "\n":
                 lines[y] = lines[y][:x].ljust(x) + char + lines[y][x + 1 :]
                 x += 1
     return lines
 
 
+# The output is always the terminal, and so is the input unless `stdin` is given.
 class Lesson:
-    def __init__(self, *arguments, size=(24, 80)):
+    def __init__(self, *arguments, size=(24, 80), seed=7, env=NO_COLOR, stdin=None):
         self.terminal, theirs = pty.openpty()
         termios.tcsetwinsize(theirs, size)
         self.first_modes = termios.tcgetattr(theirs)
         self.child = subprocess.Popen(
-            [PROGRAM, "--seed=7", *arguments],
-            stdin=theirs,
+            [PROGRAM, *([] if seed is None else [f"--seed={seed}"]), *arguments],
+            stdin=theirs if stdin is None else stdin,
             stdout=theirs,
-            env={"TERM": "xterm", "NO_COLOR": "1"},
+            env=env,
             start_new_session=True,
-            preexec_fn=lambda: fcntl.ioctl(0, termios.TIOCSCTTY, 0),  # So that Ctrl-C reaches it.
+            preexec_fn=lambda: fcntl.ioctl(1, termios.TIOCSCTTY, 0),  # So that Ctrl-C reaches it.
         )
         self.device = os.open(os.ttyname(theirs), os.O_RDWR | os.O_NOCTTY | os.O_NONBLOCK)
         os.close(theirs)
@@ -81,6 +83,17 @@ class Lesson:
             assert select.select([self.terminal], [], [], 60)[0], f"never showed {words}"
             self.shown += os.read(self.terminal, 1 << 16)
         return self.shown[: self.shown.rindex(words.encode())].decode(errors="replace") + words
+
+    # Returns all that has been shown by the time that the program exits.
+    def read_to_exit(self):
+        deadline = time.monotonic() + 60
+        while time.monotonic() < deadline:
+            has_exited = self.child.poll() is not None
+            if select.select([self.terminal], [], [], 0.1)[0]:
+                self.shown += os.read(self.terminal, 1 << 16)
+            elif has_exited:
+                return self.shown.decode()
+        raise AssertionError("never exited")
 
     # However the lesson ends, it has to leave the terminal as it found it.
     def expect_exit(self, code):
