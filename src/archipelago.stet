@@ -30,6 +30,9 @@ pub fn Archipelago.new(angle: OpeningAngle) -> Archipelago {
   Archipelago { chains: [skipping.throw(:flatsay, angle)] }
 }
 
+// A century passes with each throw.
+pub fn Archipelago.year(self) -> Int { 100 * @chains.size }
+
 pub fn Archipelago.is_whole(self, island: Island) -> Bool {
   not @chains.any(chain => chain.island == island)
 }

@@ -164,7 +164,7 @@ fn timetable(sea: Archipelago) -> Picture {
 
 pub fn frame(sea: Archipelago) -> Frame {
   Frame {
-    heading: "THE ISLANDS AS WE FIND THEM TODAY · Year {100 * sea.chains.size}",
+    heading: "THE ISLANDS AS WE FIND THEM TODAY · Year {sea.year()}",
     picture: Picture { rows: map(sea).rows + timetable(sea).rows + Picture.new(1).rows },
     caption: lecturer.farewell,
     footing: "Class dismissed",

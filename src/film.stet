@@ -34,11 +34,9 @@ fn Film.set_year(edit self, year: Int) {
 // The bottom rail keeps count of everything, in every frame.
 fn Film.set_aloft(edit self, lots: [Lot]) {
   ashore = islands.census(@everything.filter(lot => not lots.has(lot)))
-  aloft = islands.census(lots)
-  @reel.footing =
-    "Ashore: {ashore.sheep} sheep, {ashore.buildings()} buildings, {ashore.residents} residents"
+  @reel.footing = "Ashore: {ashore.in_words()}"
   if not lots.is_empty() {
-    @reel.footing += " · Aloft: {aloft.sheep}, {aloft.buildings()}, {aloft.residents}"
+    @reel.footing += " · Aloft: {islands.census(lots).in_figures()}"
   }
 }
 

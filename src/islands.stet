@@ -114,6 +114,15 @@ pub fn Census.buildings(self) -> Text {
   "{@half_buildings / 2}{if @half_buildings % 2 == 1 { "½" } else { "" }}"
 }
 
+// For a board's bottom rail, as in "0 sheep, ½ building, 2 residents".
+pub fn Census.in_words(self) -> Text {
+  building = if @half_buildings is 1 | 2 { "building" } else { "buildings" }
+  "{@sheep} sheep, {@buildings()} {building}, {@residents.with_noun("resident")}"
+}
+
+// For a second count on the same rail, as in "38, 17½, 27".
+pub fn Census.in_figures(self) -> Text { "{@sheep}, {@buildings()}, {@residents}" }
+
 test "every lot starts on exactly one island" {
   placed = Island.all.flat_map(island => island.lots()) + [knobble]
   expect Lot.all.all(lot => placed.count(other => other == lot) == 1)
@@ -122,3 +131,6 @@ test "every lot starts on exactly one island" {
 expect census(Lot.all) == Census { sheep: 38, half_buildings: 36, residents: 29 }
 expect census([:left_pub]).buildings() == "½"
 expect census([:lighthouse, :left_pub]).buildings() == "1½"
+expect census([:right_pub]).in_words() == "0 sheep, ½ building, 1 resident"
+expect census([:post_office, :cottage]).in_words() == "2 sheep, 2 buildings, 3 residents"
+expect census([:left_pub, :cottage]).in_figures() == "2, 1½, 4"

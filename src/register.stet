@@ -53,10 +53,10 @@ pub fn frame(sea: Archipelago) -> Frame {
 
   before = census(islands.Lot.all)
   Frame {
-    heading: "THE REGISTER · Year {100 * sea.chains.size}",
+    heading: "THE REGISTER · Year {sea.year()}",
     picture,
     caption: lecturer.roll_call,
-    footing: "Before erosion: {before.sheep} sheep, {before.buildings()} buildings, {before.residents} residents",
+    footing: "Before erosion: {before.in_words()}",
     hold: 10s,
     is_still: true,
   }

@@ -15,9 +15,7 @@ import ./trips { Trip }
 fn footing(sea: Archipelago, trip: Trip) -> Text {
   here = census(trip.place.lots)
   away = census(sea.lots().filter(lot => not trip.place.lots.has(lot)))
-  building = if here.half_buildings is 1 | 2 { "building" } else { "buildings" }
-  "{trip.place.name}: {here.sheep} sheep, {here.buildings()} {building}, {here.residents.with_noun("resident")}"
-    + " · Elsewhere: {away.sheep}, {away.buildings()}, {away.residents}"
+  "{trip.place.name}: {here.in_words()} · Elsewhere: {away.in_figures()}"
 }
 
 // The chain at a column to the mile. Each islet is named once the ferry has come level with it, on
@@ -51,7 +49,7 @@ fn cross(edit reel: Reel, route: Route) {
 
 pub fn frames(sea: Archipelago, trip: Trip) -> List<Frame> {
   var reel = Reel.new()
-  reel.heading = "FIELD TRIP · Year {100 * sea.chains.size}"
+  reel.heading = "FIELD TRIP · Year {sea.year()}"
   reel.footing = footing(sea, trip)
 
   route = sea.route_to(trip.place.lots[0])
