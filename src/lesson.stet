@@ -9,10 +9,13 @@ import ./requests { Request, Suggestion }
 import ./skipping { Angle }
 import ./trips { Trip }
 
-// `listed` has the places in "Which one", if that's the last thing that the lecturer said.
+// `listed` has the places in "Which one" while that question is open, and is empty otherwise. The
+// question stays open through any number of lines that fit several of them or aren't understood.
+// Any other line closes it, whether or not it's an answer.
 pub type Lesson { pub readonly sea: Archipelago, rng: random.Rng, listed: List<Text> = [] }
 
-pub type Outcome = thrown | trip(Trip) | finished | remark(Text)
+// A remark is a list of things to say, each on a new line, as a prompt is.
+pub type Outcome = thrown | trip(Trip) | finished | remark(List<Text>)
 
 pub fn Lesson.new(seed: Int, flatsay: OpeningAngle? = none) -> Lesson {
   claim result.sea.chains.size == 1
@@ -52,12 +55,12 @@ fn Lesson.follow(edit self, suggestion: Suggestion) -> Outcome {
     return if suggestion == Suggestion {} {
       :finished
     } else {
-      :remark("There is nothing left to erode.")
+      :remark(["There is nothing left to erode."])
     }
   }
 
   if suggestion.island is some(named) and not @sea.is_whole(named) {
-    return :remark("{named.title} has been eroded already. It doesn't grow back.")
+    return :remark(["{named.title} has been eroded already. It doesn't grow back."])
   }
 
   whole = @sea.whole_islands()
@@ -76,12 +79,13 @@ fn Lesson.visit(edit self, name: [Word]) -> Outcome {
     :found(trip) => :trip(trip)
     :several(places) => {
       @listed = places
-      :remark(@question())
+      :remark([@question()])
     }
-    :missing => :remark("That isn't in the register. A place, a building or a resident, please.")
+    :missing => :remark(["That isn't in the register. A place, a building or a resident, please."])
   }
 }
 
+// An answer to "Which one" wins over any other reading of a line.
 pub fn Lesson.read(self, line: Str) -> Request {
   requests.parse_answer(line, @listed) else requests.parse(line)
 }
@@ -114,13 +118,13 @@ pub fn Lesson.answer(edit self, request: Request) -> Outcome {
     :throw(suggestion) => @follow(suggestion)
     :visit(name) => @visit(name)
     :finish => :finished
-    :help => :remark(help)
-    :knobble => :remark("Knobble is the wrong shape for erosion. It would go straight in.")
-    :giants => :remark("Sea stacks. We have been over this.")
-    :bad_angle => :remark("Erosion takes place at a whole number of degrees, from 1 to 89.")
-    :ambiguous => :remark(@question())
-    :unclear if @listed.is_empty() => :remark(refusal)
-    :unclear => :remark("{refusal}\n{@question()}")
+    :help => :remark([help])
+    :knobble => :remark(["Knobble is the wrong shape for erosion. It would go straight in."])
+    :giants => :remark(["Sea stacks. We have been over this."])
+    :bad_angle => :remark(["Erosion takes place at a whole number of degrees, from 1 to 89."])
+    :ambiguous => :remark([@question()])
+    :unclear if @listed.is_empty() => :remark([refusal])
+    :unclear => :remark([refusal, @question()])
   }
 }
 

@@ -43,7 +43,7 @@ fn ask(edit lesson: Lesson, edit keyboard: Keyboard, output: Screen) -> Bool {
       :thrown => return true
       :trip(trip) => output.play_aside(trip_film.frames(lesson.sea, trip), edit keyboard)
       :finished => return false
-      :remark(remark) => for line in remark.lines() { output.say(line) }
+      :remark(remark) => for line in remark { output.say(line) }
     }
   }
 }

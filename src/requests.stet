@@ -32,8 +32,10 @@ fn without_unit(word: Str) -> Text {
   word
 }
 
-// A line's words, in lower case and without their punctuation.
-fn words_of(line: Str) -> List<Text> {
+// A suggestion's words, in lower case and without commas, degree signs or a closing stop. A name is
+// split by `names.words_in` instead, which drops all punctuation. That would be unsafe here, since
+// a throw can't be taken back: "-20" would pass for 20, and "?" for Enter.
+fn suggestion_words(line: Str) -> List<Text> {
   spaced = line.lower_ascii().replace(",", " ").replace("°", " ")
   spaced.words().map(word => without_unit(word.trim_suffix(".").trim_suffix("?").trim_suffix("!")))
 }
@@ -55,6 +57,8 @@ fn island_named(word: Str) -> Island? {
   Island.all.first_where(island => stands_for(word, island.name))
 }
 
+fn means_giants(word: Str) -> Bool { word is "giant" | "giants" }
+
 // Returns none unless the line begins with the words for a trip.
 fn parse_visit(line: Str) -> Request? {
   words = names.words_in(line)
@@ -64,7 +68,7 @@ fn parse_visit(line: Str) -> Request? {
     else => return none
   }
 
-  if name.any(word => word.letters is "giant" | "giants") { :giants } else { :visit(name) }
+  if name.any(word => means_giants(word.letters)) { :giants } else { :visit(name) }
 }
 
 // Reads a line as an answer to "Which one", and returns none if it fits none of the places.
@@ -86,10 +90,11 @@ pub fn parse_answer(line: Str, places: [Text]) -> Request? {
   }
 }
 
-pub fn parse(line: Str) -> Request {
-  if parse_visit(line) is some(request) { return request }
+pub fn parse(line: Str) -> Request { parse_visit(line) else parse_suggestion(line) }
 
-  said = words_of(line)
+// Reads any line that doesn't ask for a trip, which includes the words for the map and for help.
+fn parse_suggestion(line: Str) -> Request {
+  said = suggestion_words(line)
   words = key_words(said)
 
   // A throw can't be taken back, so a stray comma mustn't pass for Enter.
@@ -97,7 +102,7 @@ pub fn parse(line: Str) -> Request {
     return :unclear
   }
 
-  if words.has("giant") or words.has("giants") { return :giants }
+  if words.any(word => means_giants(word)) { return :giants }
   if words.any(word => stands_for(word, "knobble")) { return :knobble }
   if words is [word] {
     if word is "map" | "end" | "quit" | "q" | "exit" { return :finish }
