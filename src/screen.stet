@@ -10,7 +10,6 @@ import ./reel { reading_time }
 
 const line_time = 150ms  // For the register and the map, which are written a line at a time.
 const looking_time = 4s  // For a still, whose picture and caption both arrive unseen.
-const lag = 20ms         // For the terminal to show what it has been sent.
 
 pub data Preferences { stills: Bool, color: Bool, pause_percent: Size }
 
@@ -43,6 +42,8 @@ pub fn Screen.new(preferences: Preferences, seed: Int) -> Screen {
   }
 }
 
+fn Screen.can_move_cursor(self) -> Bool { @palette != :plain }
+
 fn Screen.paced(self, time: Duration) -> Duration { time * @pause_percent / 100 }
 
 fn Screen.pause(self, time: Duration) {
@@ -62,15 +63,12 @@ fn rewind(height: Size, typed_lines: Size) -> Text {
   "\u{1b}[{height + typed_lines}F{if typed_lines > 0 { wipe_below } else { "" }}"
 }
 
-// A half-typed line has usually been drawn over, so it mustn't become part of the next answer.
-// Whatever still shows of it below the board is wiped.
-fn Screen.drop_unfinished(self, edit keyboard: Keyboard) {
-  if keyboard.drop_unfinished() and @palette != :plain { Stdout.write(line_start + wipe_below) }
+// Wipes whatever still shows below the board of a half-typed line that has been dropped.
+fn Screen.wipe_unfinished(self) {
+  if @can_move_cursor() { Stdout.write(line_start + wipe_below) }
 }
 
-// Plays a film whose frames are all one size. The last of them stays on the screen.
-pub fn Screen.play(edit self, frames: [Frame], edit keyboard: Keyboard) {
-  keyboard.catch_up()
+fn Screen.draw_frames(edit self, frames: [Frame], edit keyboard: Keyboard) {
   var is_overwriting = false, typed_lines: Size = 0
   for frame in frames {
     rows = Frame { ..frame, picture: @slate.redraw(frame.picture) }.rows()
@@ -79,16 +77,17 @@ pub fn Screen.play(edit self, frames: [Frame], edit keyboard: Keyboard) {
       start = if is_animated and is_overwriting { rewind(rows.size, typed_lines) } else { "" }
       Console.print(start + rows.map(row => chalk.paint(row, @palette)).join("\n"))
       hold = if is_animated { frame.hold } else { reading_time(frame.caption) + looking_time }
-      typed_lines = keyboard.listen(@paced(hold))
+      typed_lines = keyboard.pause(@paced(hold))
     }
 
     is_overwriting = is_animated
   }
+}
 
-  if keyboard.is_echoed {
-    _ = keyboard.listen(lag)
-    @drop_unfinished(edit keyboard)
-  }
+// Plays a film whose frames are all one size. The last of them stays on the screen.
+pub fn Screen.play(edit self, frames: [Frame], edit keyboard: Keyboard) {
+  had_unfinished = keyboard.during_film((edit keys) => @draw_frames(frames, edit keys))
+  if had_unfinished { @wipe_unfinished() }
 }
 
 // Plays a film on a board of its own, so that the next throw's smears are as they would have been.
@@ -107,30 +106,42 @@ pub fn Screen.write_up(self, page: Frame) {
   @pause(page.hold)
 }
 
-// Writes up a page that the class will turn. What's typed meanwhile would break the page and push
-// it out of the window, so it's wiped, and it's dropped so that it can't turn the page either.
-pub fn Screen.write_page(self, page: Frame, window_rows: Int, edit keyboard: Keyboard) {
-  keyboard.catch_up()
-  lines = page.rows().map(row => chalk.paint(row, @palette))
-  can_wipe = @palette != :plain
-  start = if can_wipe { line_start } else { "" }
-  Console.print(start + lines[0])
-  for at in 1..=lines.size {
-    // Even with no pauses, it takes a moment to see what has been typed.
-    next = lines[at..].first_items(1)
-    typed_lines = keyboard.listen(if next.is_empty() { lag } else { max(@paced(line_time), 1ms) })
-    if can_wipe and typed_lines > 0 {
-      // The echo may have come just above the latest row, so that's written again. If it has pushed
-      // the top rail out of the window, the whole page is.
-      from = if at + typed_lines >= window_rows { 0 } else { max(at - 1, 1) }
-      Console.print(rewind(at - from, typed_lines) + lines[from..at + next.size].join("\n"))
-    } else if next is [line] {
-      Console.print(start + line)
+// Wipes the lines that were echoed among a page's first `written` rows, and writes on to the end of
+// `rows`. They would otherwise break the page, and push it out of the window.
+fn mend(rows: [Text], written: Size, typed_lines: Size, window_rows: Int) {
+  // The echo may have come just above the latest row, so that's written again. If it has pushed the
+  // top rail out of the window, the whole page is.
+  from = if written + typed_lines >= window_rows { 0 } else { max(written - 1, 1) }
+  Console.print(rewind(written - from, typed_lines) + rows[from..].join("\n"))
+}
+
+fn Screen.needs_mending(self, typed_lines: Size) -> Bool { typed_lines > 0 and @can_move_cursor() }
+
+fn Screen.write_rows(self, rows: [Text], window_rows: Int, edit keyboard: Keyboard) {
+  // Even with no pauses, it takes a moment to see what has been typed.
+  row_time = max(@paced(line_time), 1ms)
+  start = if @can_move_cursor() { line_start } else { "" }
+  Console.print(start + rows[0])
+  for at in 1..rows.size {
+    typed_lines = keyboard.pause(row_time)
+    if @needs_mending(typed_lines) {
+      mend(rows[..=at], at, typed_lines, window_rows)
+    } else {
+      Console.print(start + rows[at])
     }
   }
+}
 
-  @drop_unfinished(edit keyboard)
-  keyboard.forget()
+// Writes up a page that the class will turn.
+pub fn Screen.write_page(self, page: Frame, window_rows: Int, edit keyboard: Keyboard) {
+  rows = page.rows().map(row => chalk.paint(row, @palette))
+  had_unfinished = keyboard.during_page(
+    (edit keys) => @write_rows(rows, window_rows, edit keys),
+    typed_lines => if @needs_mending(typed_lines) {
+      mend(rows, rows.size, typed_lines, window_rows)
+    },
+  )
+  if had_unfinished { @wipe_unfinished() }
 }
 
 // Says something to the class, below the board.
