@@ -43,8 +43,8 @@
   with an angle that can't be thrown, gets its usual answer.
 
 ### What's typed early
-- When the input and the output are both terminals, a whole line that's typed ahead answers the next
-  prompt, unless that's a page's. A bare Enter is ignored at a prompt that was answered ahead, too.
+- A whole line that's typed ahead answers the next prompt, unless that's a page's, which drops it. A
+  bare Enter is ignored at a prompt that was answered ahead, as it is during a throw.
 - Text that has had no Enter is dropped even if Ctrl-D has followed it, and even after the last page.
   It's wiped from below the board, and anything that's typed during a page is wiped from the page,
   unless the terminal is too plain to move its cursor.
